@@ -18,3 +18,4 @@ pub type Step = steps.Step
 pub type Message = steps.Message
 pub type Note = steps.Note
 pub type Outcome = steps.Outcome
+pub type BlockKind = steps.BlockKind

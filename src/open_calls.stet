@@ -3,6 +3,7 @@
 // A reply can only answer a call that has the same key.
 pub data CallKey { caller: Text, callee: Text, id: Text? }
 
+// A call that's open after an alternative has a position for each branch that made it.
 pub data OpenCall { positions: List<Int> }
 
 // Each key has a stack, with its newest call last. A key with no open call has no entry.
@@ -42,3 +43,48 @@ pub fn OpenCalls.pop(edit self, key: CallKey) -> OpenCall? {
 
 // The participants that are working on a call.
 pub fn OpenCalls.callees(self) -> Set<Text> { Set.of(@stacks.map((key, _) => key.callee)) }
+
+// The position of every step that's still waiting.
+pub fn OpenCalls.positions(self) -> List<Int> {
+  @stacks.values().flat_map(stack => stack.flat_map(call => call.positions))
+}
+
+// Whether the same participants are active in both, for the same calls.
+pub spec fn OpenCalls.agrees_with(self, other: OpenCalls) -> Bool {
+  every key: CallKey { @count(key) == other.count(key) }
+}
+
+// Returns a key that has more open calls in one than in the other, if there is one.
+pub fn OpenCalls.find_difference(self, other: OpenCalls) -> CallKey? {
+  claim if result is some(key) { @count(key) != other.count(key) } else { @agrees_with(other) }
+
+  for key, stack in @stacks {
+    if stack.size != other.count(key) { return key }
+  }
+
+  for key, stack in other.stacks {
+    if stack.size != @count(key) { return key }
+  }
+
+  none
+}
+
+// Joins the calls that another branch left open to these, so that one later reply answers whichever
+// was made. Calls are joined if they stand at the same height in their key's stack.
+pub fn OpenCalls.join(edit self, other: OpenCalls) {
+  proved require @agrees_with(other)
+  claim @agrees_with(old self)
+
+  for key, stack in other.stacks {
+    invariant @agrees_with(old self)
+
+    for height, call in stack {
+      invariant @agrees_with(old self)
+
+      edit positions = @stacks[key][height].positions
+      positions.extend(call.positions)
+      positions.sort()
+      positions.dedup()
+    }
+  }
+}

@@ -1,12 +1,23 @@
 import ./open_calls { CallKey }
 
 // Why a Writer refused a step.
-pub type Refusal = no_open_call(CallKey)
+pub type Refusal =
+  | no_open_call(CallKey)
+  // Such a call would be open after one branch, and not after another.
+  | branches_differ(CallKey)
+  | no_open_block
+  | branch_in_optional
+  | unclosed_block
 
 Refusal is Shown {
   fn text(self) -> Text {
     match self {
       :no_open_call(key) => "there is no open call {describe(key)}"
+      :branches_differ(key) =>
+        "a call {describe(key)} is left open in one branch and not in another"
+      :no_open_block => "there is no open block"
+      :branch_in_optional => "an optional block has only one branch"
+      :unclosed_block => "a block was begun and not ended"
     }
   }
 }

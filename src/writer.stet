@@ -1,14 +1,22 @@
+import ./blocks { OpenBlock }
 import ./diagram { Diagram }
 import ./open_calls { CallKey, OpenCall, OpenCalls }
 import ./refusal { Refusal }
-import ./steps { CallsBack, Message, Note, Step }
+import ./steps { CallsBack, Message, Note, Outcome, Step }
 
 // Collects a diagram one step at a time. A step that's refused changes nothing.
-pub type Writer { participants: Set<Text>, steps: List<Step>, open: OpenCalls }
+pub type Writer {
+  participants: Set<Text> = Set(),
+  steps: List<Step> = [],
+  // The calls that a reply could answer now.
+  open: OpenCalls = OpenCalls.new(),
+  // The innermost block is last.
+  blocks: List<OpenBlock> = [],
+}
 
 // Participants stand from left to right in the order of their first mention, starting with these.
 pub fn Writer.new(participants: [Str] = []) -> Writer {
-  var writer = Writer { participants: Set(), steps: [], open: OpenCalls.new() }
+  var writer = Writer {}
   for name in participants { writer.participants.add(name) }
   writer
 }
@@ -72,6 +80,45 @@ pub fn Writer.note_across(edit self, first: Str, last: Str, text: Str) {
   @steps.push(:note(Note { first, last, text }))
 }
 
+// Begins a block that may be skipped. It has to leave open just the calls that it found open.
+pub fn Writer.begin_optional(edit self, condition: Str) { @begin(:optional(@open), condition) }
+
+// Begins a block in which exactly one branch happens. Each starts from the calls that are open now,
+// and all have to leave the same calls open.
+pub fn Writer.begin_alternative(edit self, condition: Str) {
+  @begin(:alternative(@open, none), condition)
+}
+
+fn Writer.begin(edit self, take block: OpenBlock, label: Str) {
+  @steps.push(:begin(block.kind(), label))
+  @blocks.push(block)
+}
+
+// Ends a branch of the innermost block, and starts its next.
+pub fn Writer.branch(edit self, label: Str) fails Refusal {
+  claim if fails { identical(self, old self) }
+  claim if succeeds { (old self).may_end_branch() }
+
+  edit block = @blocks.last() else fail :no_open_block
+  block.next_branch(edit @open)
+  @steps.push(:branch(block.kind(), label))
+}
+
+// Ends the innermost block.
+pub fn Writer.end(edit self) fails Refusal {
+  claim if fails { identical(self, old self) }
+  claim succeeds == (old self).may_end_branch()
+
+  block = @blocks.last() else fail :no_open_block
+  block.end(edit @open)
+  @steps.push(:end(block.kind()))
+  _ = @blocks.pop()
+}
+
+spec fn Writer.may_end_branch(self) -> Bool {
+  @blocks.last() is some(block) and block.accepts(@open)
+}
+
 // The participants that are working on a call now, from left to right.
 pub fn Writer.active(self) -> List<Text> {
   callees = @open.callees()
@@ -79,18 +126,36 @@ pub fn Writer.active(self) -> List<Text> {
 }
 
 // Returns the diagram, in which each call says whether it was answered.
-pub fn Writer.finish(take self) -> Diagram {
-  var is_answered = List.filled(@steps.size, false)
-  for position, step in @steps {
-    if step is :reply(_, calls_back) {
-      for distance in calls_back { is_answered[position - distance] = true }
+pub fn Writer.finish(take self) -> Diagram fails Refusal {
+  if not @blocks.is_empty() { fail :unclosed_block }
+  mark_outcomes(edit @steps, @open.positions())
+  Diagram.of(@participants.keys(), take @steps)
+}
+
+fn mark_outcomes(edit steps: [Step], still_open: [Int]) {
+  var is_answered = List.filled(steps.size, false), is_missed = List.filled(steps.size, false)
+  for position in still_open { is_missed[position] = true }
+  for position, step in steps {
+    match step {
+      :reply(_, calls_back) => for distance in calls_back {
+        is_answered[position - distance] = true
+      }
+      :give_up(_, calls_back) => for distance in calls_back {
+        is_missed[position - distance] = true
+      }
+      :call(_, _) | :note(_) | :begin(_, _) | :branch(_, _) | :end(_) => {}
     }
   }
 
-  var steps = take @steps
   for position, edit step in steps {
-    if is_answered[position] and edit step is :call(_, outcome) { outcome = :answered }
+    if edit step is :call(_, outcome) {
+      outcome = outcome_of(is_answered[position], is_missed[position])
+    }
   }
+}
 
-  Diagram.of(@participants.keys(), steps)
+table outcome_of(is_ever_answered: Bool, is_ever_missed: Bool) -> Outcome {
+  false | _     => :unanswered
+  true  | true  => :maybe_unanswered
+  true  | false => :answered
 }

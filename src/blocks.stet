@@ -1,0 +1,64 @@
+// What a block does to the open calls, as each of its branches ends.
+
+import ./open_calls { OpenCalls }
+import ./refusal { Refusal }
+import ./steps { BlockKind }
+
+// A block that was begun and not yet ended.
+pub type OpenBlock =
+  | optional(on_entry: OpenCalls)
+  // `left` is what the finished branches left open, or none during the first branch.
+  | alternative(on_entry: OpenCalls, left: OpenCalls?)
+
+pub fn OpenBlock.kind(self) -> BlockKind {
+  match self {
+    :optional(_) => :optional
+    :alternative(_, _) => :alternative
+  }
+}
+
+// Whether the current branch may end with these calls open.
+pub spec fn OpenBlock.accepts(self, open: OpenCalls) -> Bool {
+  match self {
+    :optional(on_entry) => open.agrees_with(on_entry)
+    :alternative(_, left) => if left is some(earlier) { open.agrees_with(earlier) } else { true }
+  }
+}
+
+// Ends the current branch, and sets `open` to what the next one starts from.
+pub fn OpenBlock.next_branch(edit self, edit open: OpenCalls) fails Refusal {
+  claim succeeds == (old self is not :optional(_) and (old self).accepts(old open))
+  claim if fails { identical(self, old self) and identical(open, old open) }
+
+  // The next branch starts afresh, and will be held to what this one left.
+  claim if succeeds and old self is :alternative(on_entry, _) {
+    identical(open, on_entry)
+      and self is :alternative(kept, some(left))
+      and identical(kept, on_entry)
+      and left.agrees_with(old open)
+  }
+
+  match edit self {
+    :optional(_) => fail :branch_in_optional
+    :alternative(on_entry, left) => {
+      if left is some(earlier) { merge(edit open, earlier) }
+      left = replace(edit open, copy on_entry)
+    }
+  }
+}
+
+// Ends the last branch, and sets `open` to what's open after the block.
+pub fn OpenBlock.end(self, edit open: OpenCalls) fails Refusal {
+  claim succeeds == @accepts(old open)
+  claim if fails { identical(open, old open) } else { open.agrees_with(old open) }
+
+  match self {
+    :optional(on_entry) => merge(edit open, on_entry)
+    :alternative(_, left) => if left is some(earlier) { merge(edit open, earlier) }
+  }
+}
+
+fn merge(edit open: OpenCalls, other_branch: OpenCalls) fails Refusal {
+  if open.find_difference(other_branch) is some(key) { fail :branches_differ(key) }
+  open.join(other_branch)
+}
