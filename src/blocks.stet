@@ -9,11 +9,15 @@ pub type OpenBlock =
   | optional(on_entry: OpenCalls)
   // `left` is what the finished branches left open, or none during the first branch.
   | alternative(on_entry: OpenCalls, left: OpenCalls?)
+  // What the finished branches left open is set aside until the block ends, because it may not have
+  // happened yet when another branch runs. `start` is the position of the block's `begin`.
+  | parallel(start: Int, set_aside: OpenCalls)
 
 pub fn OpenBlock.kind(self) -> BlockKind {
   match self {
     :optional(_) => :optional
     :alternative(_, _) => :alternative
+    :parallel(_, _) => :parallel
   }
 }
 
@@ -22,6 +26,7 @@ pub spec fn OpenBlock.accepts(self, open: OpenCalls) -> Bool {
   match self {
     :optional(on_entry) => open.agrees_with(on_entry)
     :alternative(_, left) => if left is some(earlier) { open.agrees_with(earlier) } else { true }
+    :parallel(_, _) => true
   }
 }
 
@@ -44,17 +49,24 @@ pub fn OpenBlock.next_branch(edit self, edit open: OpenCalls) fails Refusal {
       if left is some(earlier) { merge(edit open, earlier) }
       left = replace(edit open, copy on_entry)
     }
+    :parallel(start, set_aside) => set_aside.append(open.take_since(start))
   }
 }
 
 // Ends the last branch, and sets `open` to what's open after the block.
 pub fn OpenBlock.end(self, edit open: OpenCalls) fails Refusal {
   claim succeeds == @accepts(old open)
-  claim if fails { identical(open, old open) } else { open.agrees_with(old open) }
+  claim if fails { identical(open, old open) }
+  claim if self is not :parallel(_, _) { open.agrees_with(old open) }
 
   match self {
     :optional(on_entry) => merge(edit open, on_entry)
     :alternative(_, left) => if left is some(earlier) { merge(edit open, earlier) }
+    :parallel(start, set_aside) => {
+      from_last_branch = open.take_since(start)
+      open.append(set_aside)
+      open.append(from_last_branch)
+    }
   }
 }
 

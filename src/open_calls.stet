@@ -88,3 +88,20 @@ pub fn OpenCalls.join(edit self, other: OpenCalls) {
     }
   }
 }
+
+// Removes and returns the calls that, on any way through the blocks, were made at `start` or later.
+pub fn OpenCalls.take_since(edit self, start: Int) -> OpenCalls {
+  var taken = OpenCalls {}
+  for key, edit stack in @stacks {
+    older = stack.partition_point(call => call.positions.all(position => position < start))
+    if older < stack.size { taken.stacks[key] = stack.split_off(older) }
+  }
+
+  @stacks.retain((_, stack) => not stack.is_empty())
+  taken
+}
+
+// Adds calls that are newer than all of these.
+pub fn OpenCalls.append(edit self, newer: OpenCalls) {
+  for key, stack in newer.stacks { @stacks.get_or_insert(key, []).extend(stack) }
+}

@@ -9,7 +9,7 @@ pub data Note { first: Text, last: Text, text: Text }
 // A call is `maybe_unanswered` if it gets a reply on some ways through the blocks, but not on all.
 pub type Outcome = answered | unanswered | maybe_unanswered
 
-pub type BlockKind = optional | alternative
+pub type BlockKind = optional | alternative | parallel
 
 // Says which calls a step closes, by how many steps before it each one stands. These are distances
 // and not positions, so that two repeats of an exchange are equal. There are several if each branch

@@ -89,6 +89,12 @@ pub fn Writer.begin_alternative(edit self, condition: Str) {
   @begin(:alternative(@open, none), condition)
 }
 
+// Begins a block whose branches all happen, in no set order. So a branch can't answer another's
+// call, and only one of them can answer a call from before the block.
+pub fn Writer.begin_parallel(edit self, label: Str) {
+  @begin(:parallel(@steps.size, OpenCalls.new()), label)
+}
+
 fn Writer.begin(edit self, take block: OpenBlock, label: Str) {
   @steps.push(:begin(block.kind(), label))
   @blocks.push(block)
@@ -121,7 +127,11 @@ spec fn Writer.may_end_branch(self) -> Bool {
 
 // The participants that are working on a call now, from left to right.
 pub fn Writer.active(self) -> List<Text> {
-  callees = @open.callees()
+  var callees = @open.callees()
+  for block in @blocks {
+    if block is :parallel(_, set_aside) { callees.add_all(set_aside.callees()) }
+  }
+
   @participants.keys().filter(name => callees.has(name))
 }
 
