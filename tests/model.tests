@@ -1,0 +1,140 @@
+// Compares a Writer with a model that follows every way through the blocks separately.
+
+import random
+import seqdiagram { BlockKind, Outcome, Writer }
+import ./helpers { outcomes }
+import ./scripts { Action, Route, perform, random_actions }
+
+data Call { position: Int, route: Route }
+
+// `hidden_at` is the depth of the parallel block whose other branches can't answer the call.
+data Waiting { call: Call, hidden_at: Int? = none }
+
+// One way through the blocks is just the calls that are open on it, oldest first.
+type Way = List<Waiting>
+
+data Block { kind: BlockKind, start: Int, on_entry: List<Way>, finished: List<Way> }
+
+data Model {
+  ways: List<Way> = [[]],
+  blocks: List<Block> = [],
+  size: Int = 0,
+  calls: List<Int> = [],
+  answered: Set<Int> = Set(),
+  given_up: Set<Int> = Set(),
+}
+
+fn can_answer(waiting: Waiting, route: Route) -> Bool {
+  waiting.call.route == route and waiting.hidden_at is none
+}
+
+fn routes_of(way: Way) -> List<Text> { way.map(waiting => "{waiting.call.route}").sorted() }
+
+fn Model.close(edit self, route: Route, is_reply: Bool) -> Bool {
+  if not @ways.all(way => way.any(waiting => can_answer(waiting, route))) { return false }
+  for edit way in @ways {
+    newest = way.find_last_where(waiting => can_answer(waiting, route)) else panic("just checked")
+    position = way.remove(newest).call.position
+    if is_reply { @answered.add(position) } else { @given_up.add(position) }
+  }
+
+  true
+}
+
+// Leaves the next parallel branch just as many calls of each route as, on every way, are from
+// before the block and still open.
+fn Model.hide_branch(edit self, start: Int) {
+  ways = copy @ways
+  for edit way in @ways {
+    var seen = Map<Route, Int>()
+    for edit waiting in way {
+      route = waiting.call.route
+      if waiting.hidden_at is not none { continue }
+      seen.increment(route)
+      is_always_there = ways.all(other => {
+        other.count(rival => can_answer(rival, route) and rival.call.position < start)
+          >= seen[route]
+      })
+
+      if not is_always_there { waiting.hidden_at = @blocks.size }
+    }
+  }
+}
+
+// When a parallel block ends, the calls of its branches are the newest, in the branches' order.
+fn Model.reveal_branches(edit self) {
+  for edit way in @ways {
+    way.sort_by(waiting => waiting.hidden_at == @blocks.size)
+    for edit waiting in way {
+      if waiting.hidden_at == @blocks.size { waiting.hidden_at = none }
+    }
+  }
+}
+
+fn Model.end_branch(edit self, is_last: Bool) -> Bool {
+  block = copy (@blocks.last() else return false)
+  if block.kind == :parallel {
+    @hide_branch(block.start)
+    if is_last { @reveal_branches() }
+  } else {
+    if block.kind == :optional and not is_last { return false }
+    ways = Set.of(block.finished + @ways).keys()
+    if not ways.all(way => routes_of(way) == routes_of(ways[0])) { return false }
+    @ways = if is_last { ways } else { block.on_entry }
+    @blocks[@blocks.size - 1].finished = ways
+  }
+
+  if is_last { _ = @blocks.pop() }
+  true
+}
+
+fn Model.perform(edit self, action: Action) -> Bool {
+  match action {
+    :call(route) => {
+      @calls.push(@size)
+      for edit way in @ways { way.push(Waiting { call: Call { position: @size, route } }) }
+    }
+    :reply(route) => if not @close(route, is_reply: true) { return false }
+    :give_up(route) => if not @close(route, is_reply: false) { return false }
+    :note(_) => {}
+    :begin(kind) => {
+      finished: List<Way> = if kind == :optional { @ways } else { [] }
+      @blocks.push(Block { kind, start: @size, on_entry: @ways, finished })
+    }
+    :branch => if not @end_branch(is_last: false) { return false }
+    :end => if not @end_branch(is_last: true) { return false }
+  }
+
+  @size += 1
+  true
+}
+
+fn Model.outcome(self, position: Int) -> Outcome {
+  if not @answered.has(position) { return :unanswered }
+  is_open = @ways.any(way => way.any(waiting => waiting.call.position == position))
+  if is_open or @given_up.has(position) { :maybe_unanswered } else { :answered }
+}
+
+test "refusals, active participants and marks are right on every way through the blocks" {
+  var rng = random.new(1), marks_seen = Set<Outcome>()
+  for _ in 0..2000 {
+    var writer = Writer.new(["A", "B", "C"]), model = Model {}
+    for action in random_actions(edit rng, 40) {
+      expect perform(edit writer, action) == model.perform(action)
+      for way in model.ways {
+        expect writer.active()
+          == Set.of(way.map(waiting => waiting.call.route.callee)).keys().sorted()
+      }
+
+      if model.blocks.is_empty() {
+        marks = outcomes(writer.finish())
+        expect marks == model.calls.map(position => model.outcome(position))
+        marks_seen.extend(marks)
+      } else {
+        expect writer.finish() fails :unclosed_block
+      }
+    }
+  }
+
+  expect marks_seen.size == 3
+}
