@@ -3,6 +3,7 @@
 
 pub module
 
+import ./src/activity
 import ./src/diagram
 import ./src/open_calls
 import ./src/refusal
@@ -19,3 +20,4 @@ pub type Message = steps.Message
 pub type Note = steps.Note
 pub type Outcome = steps.Outcome
 pub type BlockKind = steps.BlockKind
+pub type Period = activity.Period
