@@ -5,6 +5,7 @@ pub module
 
 import ./src/activity
 import ./src/diagram
+import ./src/loops
 import ./src/open_calls
 import ./src/refusal
 import ./src/steps
@@ -15,6 +16,8 @@ pub type Refusal = refusal.Refusal
 pub type CallKey = open_calls.CallKey
 
 pub type Diagram = diagram.Diagram
+pub type Item = loops.Item
+pub type Loop = loops.Loop
 pub type Step = steps.Step
 pub type Message = steps.Message
 pub type Note = steps.Note

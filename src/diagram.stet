@@ -1,12 +1,37 @@
 import ./activity { Period }
+import ./loops { Item, expanded }
 import ./steps { Step }
 
-// A finished diagram. Only a Writer makes one, so its replies have calls.
-pub type Diagram { pub readonly participants: List<Text>, pub readonly steps: List<Step> }
+// A finished diagram. Only a Writer makes one, so its replies have calls and its blocks have ends.
+pub type Diagram { pub readonly participants: List<Text>, pub readonly items: List<Item> }
 
 internal fn Diagram.of(take participants: List<Text>, take steps: List<Step>) -> Diagram {
-  Diagram { participants, steps }
+  claim expanded(result.items) == old steps
+
+  var items = List<Item>()
+  for at, step in take steps {
+    invariant expanded(items) == (old steps)[..at]
+
+    items.push(:step(step))
+  }
+
+  Diagram { participants, items }
 }
 
-// When each participant is working on a call, in the order that those periods start.
-pub fn Diagram.active_periods(self) -> List<Period> { activity.periods(@steps) }
+// Every step in order, with the loops expanded.
+pub fn Diagram.steps(self) -> List<Step> {
+  claim result == expanded(@items)
+
+  loops.expand(@items)
+}
+
+// Returns the diagram with each back-to-back repeat of an exchange replaced by a counted loop.
+pub fn Diagram.fold_loops(self) -> Diagram {
+  claim expanded(result.items) == expanded(@items) and result.participants == @participants
+
+  Diagram { participants: @participants, items: loops.fold(@steps()) }
+}
+
+// When each participant is working on a call, in the order that those periods start. Their
+// positions are indexes into `steps()`.
+pub fn Diagram.active_periods(self) -> List<Period> { activity.periods(@steps()) }

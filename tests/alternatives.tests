@@ -24,7 +24,7 @@ test "one reply after the block answers the call of each branch" {
   writer.reply("B", "A", "saved")
   diagram = writer.finish()
   expect outcomes(diagram) == [:answered, :answered]
-  expect diagram.steps[5] is :reply(_, [4, 2])
+  expect diagram.steps()[5] is :reply(_, [4, 2])
 }
 
 test "a branch can't answer another branch's call" {
@@ -84,7 +84,7 @@ test "blocks have to be begun and ended in order" {
   expect writer.finish() fails :unclosed_block
   writer.branch("other")
   writer.end()
-  expect writer.finish().steps == [
+  expect writer.finish().steps() == [
     :begin(:alternative, "outer"),
     :begin(:optional, "inner"),
     :end(:optional),

@@ -6,7 +6,7 @@ test "a reply is paired with its call, across other steps" {
   writer.call("A", "B", "ask")
   writer.note("B", "thinks")
   writer.reply("B", "A", "tell")
-  expect writer.finish().steps == [
+  expect writer.finish().steps() == [
     :call(Message { from: "A", to: "B", label: "ask" }, :answered),
     :note(Note { first: "B", last: "B", text: "thinks" }),
     :reply(Message { from: "B", to: "A", label: "tell" }, [2]),
