@@ -17,4 +17,4 @@
 4. All branches of an alternative leave the same participants active.
 5. A refused step leaves my diagram as it was.
 6. A loop holds whole exchanges. It never parts a call from its reply, or cuts a block in two.
-7. No name or label can break the output, or pass for a message that I didn't send.
+7. No name or label can add a statement to the description, or push the drawing out of line.

@@ -1,5 +1,7 @@
 import ./activity { Period }
+import ./figures { list_figures }
 import ./loops { Item, expanded }
+import ./mermaid
 import ./steps { Step }
 
 // A finished diagram. Only a Writer makes one, so its replies have calls and its blocks have ends.
@@ -35,3 +37,6 @@ pub fn Diagram.fold_loops(self) -> Diagram {
 // When each participant is working on a call, in the order that those periods start. Their
 // positions are indexes into `steps()`.
 pub fn Diagram.active_periods(self) -> List<Period> { activity.periods(@steps()) }
+
+// The diagram as a line-based description, in Mermaid's syntax.
+pub fn Diagram.to_mermaid(self) -> Text { mermaid.describe(@participants, list_figures(@items)) }

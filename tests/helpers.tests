@@ -1,6 +1,45 @@
-import seqdiagram { Diagram, Outcome }
+import seqdiagram { Diagram, Outcome, Writer }
 
 // The outcome of each call, in order.
 pub fn outcomes(diagram: Diagram) -> List<Outcome> {
   diagram.steps().filter_map(step => if step is :call(_, outcome) { outcome } else { none })
+}
+
+// A diagram with every kind of step, and a loop.
+pub fn sample() -> Diagram {
+  var writer = Writer.new()
+  writer.call("Web", "Shop", "order")
+  for _ in 0..3 {
+    writer.call("Shop", "Bank", "poll")
+    writer.reply("Bank", "Shop", "wait")
+  }
+
+  writer.begin_parallel("check")
+  writer.call("Shop", "Shop", "sum")
+  writer.reply("Shop", "Shop", "12")
+  writer.branch("")
+  writer.begin_optional("first time")
+  writer.note("Web", "spins")
+  writer.end()
+  writer.end()
+  writer.begin_alternative("paid")
+  writer.reply("Shop", "Web", "ok")
+  writer.branch("slow")
+  writer.give_up("Web", "Shop", "5s")
+  writer.end()
+  writer.call("Web", "Bank", "ping")
+  writer.note_across("Bank", "Shop", "two\nlines")
+  writer.finish().fold_loops()
+}
+
+// Uses a text in every place where a caller can put one.
+pub fn diagram_with_text(text: Str) -> Diagram {
+  var writer = Writer.new()
+  writer.begin_alternative(text)
+  writer.call(text, "other {text}", text)
+  writer.reply("other {text}", text, text)
+  writer.branch(text)
+  writer.note(text, text)
+  writer.end()
+  writer.finish()
 }
