@@ -1,4 +1,5 @@
 import ./activity { Period }
+import ./drawing
 import ./figures { list_figures }
 import ./loops { Item, expanded }
 import ./mermaid
@@ -40,3 +41,6 @@ pub fn Diagram.active_periods(self) -> List<Period> { activity.periods(@steps())
 
 // The diagram as a line-based description, in Mermaid's syntax.
 pub fn Diagram.to_mermaid(self) -> Text { mermaid.describe(@participants, list_figures(@items)) }
+
+// The diagram as a plain text drawing. A lifeline is | where it's idle, and # where it's active.
+pub fn Diagram.to_drawing(self) -> Text { drawing.draw(@participants, list_figures(@items)) }

@@ -1,0 +1,133 @@
+import random
+import seqdiagram { Writer }
+import unicode
+import ./helpers { diagram_with_text, sample }
+import ./scripts { random_diagram }
+
+test "every kind of step is drawn" {
+  expect sample().to_drawing() == """
+           +-----+                    +------+  +------+
+           | Web |                    | Shop |  | Bank |
+           +-----+                    +------+  +------+
+              | order (may go unanswered) |         |
+              |-------------------------->#         |
+    += loop [3 times] ====================#=========|=======+
+    :         |                           # poll    |       :
+    :         |                           #-------->#       :
+    :         |                           #    wait #       :
+    :         |                           #<- - - - #       :
+    +=========|===========================#=========|=======+
+    += par [check] =======================#=========|=======+
+    :         |                           # sum     |       :
+    :         |                           #----.    |       :
+    :         |                           #<---'    |       :
+    :         |                           # 12      |       :
+    :         |                           #- - .    |       :
+    :         |                           #<- -'    |       :
+    +. and ...|...........................#.........|.......+
+    : += opt [first time] ================#=========|=====+ :
+    : :   +-------+                       #         |     : :
+    : :   | spins |                       #         |     : :
+    : :   +-------+                       #         |     : :
+    : +=======|===========================#=========|=====+ :
+    +=========|===========================#=========|=======+
+    += alt [paid] ========================#=========|=======+
+    :         |                        ok #         |       :
+    :         |<- - - - - - - - - - - - - #         |       :
+    +. else [slow] .......................#.........|.......+
+    :         |             5s (no reply) #         |       :
+    :         |x- - - - - - - - - - - - - #         |       :
+    +=========|===========================|=========|=======+
+              | ping (unanswered)         |         |
+              |------------------------------------x#
+              |                         +-------------+
+              |                         |     two     |
+              |                         |    lines    |
+              |                         +-------------+
+           +-----+                    +------+  +------+
+           | Web |                    | Shop |  | Bank |
+           +-----+                    +------+  +------+
+
+    """
+}
+
+expect Writer.new().finish().to_drawing() == ""
+
+test "a block can be drawn with no participants" {
+  var writer = Writer.new()
+  writer.begin_optional("")
+  writer.end()
+  expect writer.finish().to_drawing() == "+= opt ==+\n+========+\n"
+}
+
+test "wide characters take two columns, and control characters are spelled out" {
+  var writer = Writer.new(["名前", "B"])
+  writer.call("B", "名前", "日本語です\n\u{1b}")
+  writer.reply("名前", "B", "")
+  expect writer.finish().to_drawing().lines()[..6] == [
+    `+------+       +---+`,
+    `| 名前 |       | B |`,
+    `+------+       +---+`,
+    `    | 日本語です |`,
+    `    |     \u{1b} |`,
+    `    #<-----------|`,
+  ]
+}
+
+// Inside a frame, each row has to end exactly at the frame's right side.
+fn stays_in_line(text: Str) -> Bool {
+  drawing = diagram_with_text(text).to_drawing()
+  rows = drawing.lines()
+  framed = rows[3..rows.size - 3]
+  width = unicode.display_width(framed[0])
+  drawing.chars.all(c => c == '\n' or not c.is_unsafe_to_print())
+    and framed.all(row => unicode.display_width(row) == width)
+    and framed.all(row => row.ends_with(":") or row.ends_with("+"))
+}
+
+test "no text pushes the drawing out of line" (text: Text) { expect stays_in_line(text) }
+
+test "nor does any text of three awkward pieces" {
+  visible: List<Text> = ["a", "語", "👩", "🇫", "❤", `\u{1b}`]
+  joining: List<Text> = ["\u{200d}", "\u{fe0f}", "\u{301}", "\u{1f3fd}", "\u{600}"]
+  blank: List<Text> = ["", " ", "\n", "\r", "\t", "\u{feff}", "\u{202e}"]
+  pieces = visible + joining + blank
+  for a in pieces {
+    for b in pieces {
+      for c in pieces { expect stays_in_line("{a}{b}{c}") }
+    }
+  }
+}
+
+// A message's label, and who was active just before it.
+data Sighting { label: Text, active: List<Text> }
+
+test "each message is drawn once and in order, among lifelines that show who is active" {
+  var rng = random.new(5)
+  for _ in 0..500 {
+    diagram = random_diagram(edit rng)
+    steps = diagram.steps()
+    periods = diagram.active_periods()
+    var expected = List<Sighting>()
+    for position, step in steps {
+      if step is :call(message, _) | :reply(message, _) | :give_up(message, _) {
+        current = periods.filter(period => period.start < position <= (period.end else steps.size))
+        active = current.map(period => period.participant).sorted()
+        expected.push(Sighting { label: message.label, active })
+      }
+    }
+
+    rows = diagram.to_drawing().lines()
+    var drawn = List<Sighting>()
+    for row in rows {
+      label = row.words().first_where(word => word is "ask" | "tell" | "late") else continue
+      active = diagram.participants.filter(name => {
+        row[rows[1].find_bytes(name) else panic("a name is missing")] == '#'
+      })
+
+      drawn.push(Sighting { label, active: active.sorted() })
+    }
+
+    expect drawn == expected
+  }
+}
