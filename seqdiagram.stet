@@ -9,11 +9,14 @@ import ./src/loops
 import ./src/open_calls
 import ./src/refusal
 import ./src/steps
+import ./src/trace
 import ./src/writer
 
 pub type Writer = writer.Writer
 pub type Refusal = refusal.Refusal
 pub type CallKey = open_calls.CallKey
+pub type TraceError = trace.TraceError
+pub type TraceProblem = trace.TraceProblem
 
 pub type Diagram = diagram.Diagram
 pub type Item = loops.Item

@@ -3,6 +3,7 @@ import ./diagram { Diagram }
 import ./open_calls { CallKey, OpenCall, OpenCalls }
 import ./refusal { Refusal }
 import ./steps { CallsBack, Message, Note, Outcome, Step }
+import ./trace { Entry, TraceError }
 
 // Collects a diagram one step at a time. A step that's refused changes nothing.
 pub type Writer {
@@ -78,6 +79,30 @@ pub fn Writer.note_across(edit self, first: Str, last: Str, text: Str) {
   @participants.add(first)
   @participants.add(last)
   @steps.push(:note(Note { first, last, text }))
+}
+
+// Adds the messages of a recorded trace, which has a line for each, such as
+// {"kind": "call", "from": "web", "to": "shop", "label": "GET /cart", "id": 7}. It stops at the
+// first line that's malformed or refused, and the lines before that one stay added.
+pub fn Writer.add_trace(edit self, lines: Str) fails TraceError {
+  for index, line in lines.lines() {
+    if line.is_blank() { continue }
+    entry = trace.parse_entry(line) catch e {
+      fail TraceError { line_number: index + 1, problem: :malformed("{e}") }
+    }
+
+    @add_entry(entry) catch e {
+      fail TraceError { line_number: index + 1, problem: :refused(e) }
+    }
+  }
+}
+
+fn Writer.add_entry(edit self, entry: Entry) fails Refusal {
+  match entry.kind {
+    :call => @call(entry.from, entry.to, entry.label, entry.id)
+    :reply => @reply(entry.from, entry.to, entry.label, entry.id)
+    :give_up => @give_up(entry.from, entry.to, entry.label, entry.id)
+  }
 }
 
 // Begins a block that may be skipped. It has to leave open just the calls that it found open.
