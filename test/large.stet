@@ -1,0 +1,87 @@
+// Runs large diagrams through every part of the package, and prints how long each took.
+
+import random
+import seqdiagram { Diagram, Writer }
+
+// Each exchange is a call with an id of its own, and its reply.
+fn record_trace(labels: [Int]) -> Text {
+  var trace = ""
+  for id, label in labels {
+    trace.add(`{"kind":"call","from":"web","to":"shop",` + "\"label\":\"{label}\",\"id\":{id}}\n")
+    trace.add(`{"kind":"reply","from":"shop","to":"web",` + "\"label\":\"ok\",\"id\":{id}}\n")
+  }
+
+  trace
+}
+
+fn from_trace(labels: [Int]) -> Diagram {
+  var writer = Writer.new()
+  writer.add_trace(record_trace(labels))
+  writer.finish()
+}
+
+// A Fibonacci word has about as many overlapping repeats as any list can.
+fn fibonacci_word(size: Int) -> List<Int> {
+  var shorter: List<Int> = [0], word: List<Int> = [0, 1]
+  while word.size < size { shorter = replace(edit word, word + shorter) }
+  word.first_items(size)
+}
+
+fn deep_calls(depth: Int) -> Diagram {
+  var writer = Writer.new()
+  for _ in 0..depth { writer.call("A", "A", "descend") }
+  for _ in 0..depth { writer.reply("A", "A", "climb") }
+  writer.finish()
+}
+
+fn deep_blocks(depth: Int) -> Diagram {
+  var writer = Writer.new(["A"])
+  for _ in 0..depth { writer.begin_optional("deeper") }
+  for _ in 0..depth { writer.end() }
+  writer.finish()
+}
+
+fn many_participants(count: Int) -> Diagram {
+  var writer = Writer.new()
+  for n in 0..count { writer.call("service {n}", "service {n + 1}", "pass on") }
+  writer.finish()
+}
+
+// Every block is entered with all the earlier notifications still open.
+fn blocks_among_open_calls(count: Int) -> Diagram {
+  var writer = Writer.new()
+  for id in 0..count {
+    writer.call("A", "B", "notify", id: "{id}")
+    writer.begin_alternative("hit")
+    writer.branch("miss")
+    writer.end()
+  }
+
+  writer.finish()
+}
+
+fn run<E>(name: Str, expected_items: Int?, make: fn() -> Diagram fails E) {
+  start = Clock.monotonic()
+  diagram = make()
+  folded = diagram.fold_loops()
+  steps = diagram.steps()
+  if folded.steps() != steps { panic("the loops don't expand to the original") }
+  if expected_items is some(count) and folded.items.size != count { panic("it folded wrongly") }
+  periods = folded.active_periods().size
+  bytes = folded.to_mermaid().size + folded.to_drawing().size
+  elapsed = (Clock.monotonic() - start).ms()
+  Console.print("{name}: {steps.size} steps, {periods} periods, {bytes} bytes, {elapsed} ms")
+}
+
+fn main() {
+  exchanges = 250_000
+  var rng = random.new(1)
+  run("all alike", 1, () => from_trace(List.filled(exchanges, 0)))
+  run("all different", 2 * exchanges, () => from_trace(List.filled_by(exchanges, n => n)))
+  run("random", none, () => from_trace(List.filled_by(exchanges, _ => rng.below(3))))
+  run("overlapping repeats", none, () => from_trace(fibonacci_word(exchanges)))
+  run("deep calls", 2 * exchanges, () => deep_calls(exchanges))
+  run("deep blocks", 2000, () => deep_blocks(1000))
+  run("many participants", 1000, () => many_participants(1000))
+  run("blocks among open calls", 1, () => blocks_among_open_calls(5000))
+}
