@@ -49,6 +49,11 @@ pub fn OpenCalls.positions(self) -> List<Int> {
   @stacks.values().flat_map(stack => stack.flat_map(call => call.positions))
 }
 
+// Whether a participant is working on one of these calls.
+pub spec fn OpenCalls.keeps_active(self, name: Text) -> Bool {
+  any key: CallKey { key.callee == name and @count(key) > 0 }
+}
+
 // Whether the same participants are active in both, for the same calls.
 pub spec fn OpenCalls.agrees_with(self, other: OpenCalls) -> Bool {
   every key: CallKey { @count(key) == other.count(key) }

@@ -1,8 +1,10 @@
 import ./blocks { OpenBlock }
 import ./diagram { Diagram }
+import ./loops { expanded }
 import ./open_calls { CallKey, OpenCall, OpenCalls }
+import ./outcomes { is_marked, mark_outcomes }
 import ./refusal { Refusal }
-import ./steps { CallsBack, Message, Note, Outcome, Step }
+import ./steps { CallsBack, Message, Note, Step }
 import ./trace { Entry, TraceError }
 
 // Collects a diagram one step at a time. A step that's refused changes nothing.
@@ -44,6 +46,11 @@ pub fn Writer.reply(edit self, from: Str, to: Str, label: Str, id: Str? = none) 
 
   claim fails == ((old @open).count(key) == 0)
   claim if fails { identical(self, old self) } else { closed_one(old @open, @open, key) }
+  claim if succeeds {
+    @steps[..@steps.size - 1] == old @steps
+      and @steps.last() is some(:reply(message, _))
+      and message == Message { from, to, label }
+  }
 
   calls_back = @close(CallKey { caller: to, callee: from, id })
   @steps.push(:reply(Message { from, to, label }, calls_back))
@@ -128,7 +135,14 @@ fn Writer.begin(edit self, take block: OpenBlock, label: Str) {
 // Ends a branch of the innermost block, and starts its next.
 pub fn Writer.branch(edit self, label: Str) fails Refusal {
   claim if fails { identical(self, old self) }
-  claim if succeeds { (old self).may_end_branch() }
+  claim succeeds == ((old self).may_end_branch() and (old @blocks).last() is not some(:optional(_)))
+
+  // The next branch of an alternative starts afresh, and will be held to what this one left.
+  claim if succeeds and (old @blocks).last() is some(:alternative(on_entry, _)) {
+    identical(@open, on_entry)
+      and @blocks.last() is some(:alternative(_, some(left)))
+      and left.agrees_with(old @open)
+  }
 
   edit block = @blocks.last() else fail :no_open_block
   block.next_branch(edit @open)
@@ -139,6 +153,11 @@ pub fn Writer.branch(edit self, label: Str) fails Refusal {
 pub fn Writer.end(edit self) fails Refusal {
   claim if fails { identical(self, old self) }
   claim succeeds == (old self).may_end_branch()
+
+  // Whoever is active after an alternative was active at the end of its earlier branches, too.
+  claim if succeeds and (old @blocks).last() is some(:alternative(_, some(left))) {
+    every name: Text { @open.keeps_active(name) == left.keeps_active(name) }
+  }
 
   block = @blocks.last() else fail :no_open_block
   block.end(edit @open)
@@ -162,35 +181,12 @@ pub fn Writer.active(self) -> List<Text> {
 
 // Returns the diagram, in which each call says whether it was answered.
 pub fn Writer.finish(take self) -> Diagram fails Refusal {
+  claim fails == (old @blocks.size > 0)
+  claim if succeeds {
+    is_marked(old @steps, expanded(result.items), (old @open).positions())
+  }
+
   if not @blocks.is_empty() { fail :unclosed_block }
   mark_outcomes(edit @steps, @open.positions())
   Diagram.of(@participants.keys(), take @steps)
-}
-
-fn mark_outcomes(edit steps: [Step], still_open: [Int]) {
-  var is_answered = List.filled(steps.size, false), is_missed = List.filled(steps.size, false)
-  for position in still_open { is_missed[position] = true }
-  for position, step in steps {
-    match step {
-      :reply(_, calls_back) => for distance in calls_back {
-        is_answered[position - distance] = true
-      }
-      :give_up(_, calls_back) => for distance in calls_back {
-        is_missed[position - distance] = true
-      }
-      :call(_, _) | :note(_) | :begin(_, _) | :branch(_, _) | :end(_) => {}
-    }
-  }
-
-  for position, edit step in steps {
-    if edit step is :call(_, outcome) {
-      outcome = outcome_of(is_answered[position], is_missed[position])
-    }
-  }
-}
-
-table outcome_of(is_ever_answered: Bool, is_ever_missed: Bool) -> Outcome {
-  false | _     => :unanswered
-  true  | true  => :maybe_unanswered
-  true  | false => :answered
 }
