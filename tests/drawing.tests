@@ -2,7 +2,7 @@ import random
 import seqdiagram { Writer }
 import unicode
 import ./helpers { diagram_with_text, sample }
-import ./scripts { random_diagram }
+import ./scripts { random_diagram, random_writer }
 
 test "every kind of step is drawn" {
   expect sample().to_drawing() == """
@@ -121,13 +121,54 @@ test "each message is drawn once and in order, among lifelines that show who is 
     var drawn = List<Sighting>()
     for row in rows {
       label = row.words().first_where(word => word is "ask" | "tell" | "late") else continue
-      active = diagram.participants.filter(name => {
-        row[rows[1].find_bytes(name) else panic("a name is missing")] == '#'
-      })
-
+      active = diagram.participants.filter(name => lifeline(rows, row, name) == '#')
       drawn.push(Sighting { label, active: active.sorted() })
     }
 
     expect drawn == expected
+  }
+}
+
+// What a row has in a participant's column. The name has to be one letter.
+fn lifeline(rows: [Str], row: Str, name: Str) -> u8 {
+  row[rows[1].find_bytes(name) else panic("a name is missing")]
+}
+
+test "below folded loops, the lifelines still show who is active" {
+  var rng = random.new(6)
+  for _ in 0..500 {
+    var writer = random_writer(edit rng)
+    active = writer.active()
+    writer.call("Y", "Z", "last")
+    diagram = writer.finish().fold_loops()
+    drawing = diagram.to_drawing()
+    rows = drawing.lines()
+    expect diagram.participants.filter(name => lifeline(rows, rows[rows.size - 5], name) == '#')
+      == active
+  }
+}
+
+test "labels hide no lifeline, and notes only those that they're on" {
+  names: List<Text> = ["A", "B", "C", "D"]
+  for from, sender in names {
+    for to, receiver in names {
+      for width in 1..30 {
+        var writer = Writer.new(["A", "B", "C", "D"])
+        writer.begin_optional("")
+        writer.note_across(sender, receiver, "n".repeat(width))
+        writer.call(sender, receiver, "m".repeat(30 - width))
+        writer.reply(receiver, sender, "")
+        writer.end()
+        drawing = writer.finish().to_drawing()
+        rows = drawing.lines()
+        expect rows[5].count("n") == width and rows[7].count("m") == 30 - width
+        expect rows[5].starts_with(": ") and rows[5].ends_with(" :")
+        for at, name in names {
+          expect lifeline(rows, rows[7], name) == '|'
+          expect (lifeline(rows, rows[4], name) == '|')
+            == not (min(from, to) <= at <= max(from, to))
+        }
+      }
+    }
   }
 }

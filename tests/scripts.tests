@@ -67,14 +67,16 @@ pub fn perform(edit writer: Writer, action: Action) -> Bool {
   true
 }
 
-// The longest diagram that can be finished along the way through some random actions.
-pub fn random_diagram(edit rng: Rng) -> Diagram {
-  var writer = Writer.new(), diagram = writer.finish()
+// The last writer that could be finished, along the way through some random actions.
+pub fn random_writer(edit rng: Rng) -> Writer {
+  var writer = Writer.new(), complete = Writer.new()
   for action in random_actions(edit rng, 60) {
-    if perform(edit writer, action) {
-      diagram = writer.finish() catch :unclosed_block { continue }
-    }
+    if not perform(edit writer, action) { continue }
+    _ = writer.finish() catch :unclosed_block { continue }
+    complete = writer
   }
 
-  diagram
+  complete
 }
+
+pub fn random_diagram(edit rng: Rng) -> Diagram { random_writer(edit rng).finish() }
