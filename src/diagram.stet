@@ -12,11 +12,7 @@ internal fn Diagram.of(take participants: List<Text>, take steps: List<Step>) ->
   claim expanded(result.items) == old steps
 
   var items = List<Item>()
-  for at, step in take steps {
-    invariant expanded(items) == (old steps)[..at]
-
-    items.push(:step(step))
-  }
+  for step in take steps { items.push(:step(step)) }
 
   Diagram { participants, items }
 }

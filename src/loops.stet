@@ -26,8 +26,6 @@ pub fn expand(items: [Item]) -> List<Step> {
 
   var steps = List<Step>()
   for at, item in items {
-    invariant steps == expanded(items[..at])
-
     match item {
       :step(step) => steps.push(step)
       :repeat(repeat) => {
@@ -52,6 +50,7 @@ pub fn fold(steps: [Step]) -> List<Item> {
   repeats = longest_repeats(steps)
   var items = List<Item>(), at = 0
   while at < steps.size {
+    // The items so far stand for exactly the steps that have been read.
     invariant 0 <= at <= steps.size and expanded(items) == steps[..at]
     decreases steps.size - at
 

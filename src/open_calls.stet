@@ -81,11 +81,7 @@ pub fn OpenCalls.join(edit self, other: OpenCalls) {
   claim @agrees_with(old self)
 
   for key, stack in other.stacks {
-    invariant @agrees_with(old self)
-
     for height, call in stack {
-      invariant @agrees_with(old self)
-
       edit positions = @stacks[key][height].positions
       positions.extend(call.positions)
       positions.sort()
