@@ -18,3 +18,18 @@
 5. A refused step leaves my diagram as it was.
 6. A loop holds whole exchanges. It never parts a call from its reply, or cuts a block in two.
 7. No name or label can add a statement to the description, or push the drawing out of line.
+
+## Other rules
+- Only the callee becomes active. It stays so until its call is answered or given up, or else to the
+  end of the diagram.
+- A reply without an id answers only a call without one. In a trace, the ids `7` and `"7"` are the same.
+- Names are compared exactly, and any text is a name.
+- An alternative's branches are taken to cover every case, even if there's only one.
+- Only one branch of a parallel block can answer a call from before it. None of the others can if that
+  branch may have answered it and called again.
+- Two exchanges are repeats if their participants, labels, pairing and marks are the same. Ids don't count.
+- Two repeats are enough for a loop, and a lone note or unanswered call counts as an exchange.
+- Folding reads from the top, and takes the repeat that covers the most steps from each point.
+- A loop's body is drawn as it is the first time round.
+- A control character is spelled out, as in `\u{1b}`. In a drawing, a line break in a name or in a
+  block's label is a space.
