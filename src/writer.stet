@@ -16,6 +16,10 @@ pub type Writer {
   // The innermost block is last.
   blocks: List<OpenBlock> = [],
 }
+  // What a branch will be held to doesn't change while the branch is written.
+  claim every pub method except [begin_optional, begin_alternative, begin_parallel, branch, end] {
+    identical(@blocks, old @blocks)
+  }
 
 // Participants stand from left to right in the order of their first mention, starting with these.
 pub fn Writer.new(participants: [Str] = []) -> Writer {
@@ -113,17 +117,26 @@ fn Writer.add_entry(edit self, entry: Entry) fails Refusal {
 }
 
 // Begins a block that may be skipped. It has to leave open just the calls that it found open.
-pub fn Writer.begin_optional(edit self, condition: Str) { @begin(:optional(@open), condition) }
+pub fn Writer.begin_optional(edit self, condition: Str) {
+  claim identical(@blocks, old @blocks + [:optional(old @open)]) and identical(@open, old @open)
+
+  @begin(:optional(@open), condition)
+}
 
 // Begins a block in which exactly one branch happens. Each starts from the calls that are open now,
 // and all have to leave the same calls open.
 pub fn Writer.begin_alternative(edit self, condition: Str) {
+  claim identical(@blocks, old @blocks + [:alternative(old @open, none)])
+  claim identical(@open, old @open)
+
   @begin(:alternative(@open, none), condition)
 }
 
 // Begins a block whose branches all happen, in no set order. So a branch can't answer another's
 // call, and only one of them can answer a call from before the block.
 pub fn Writer.begin_parallel(edit self, label: Str) {
+  claim identical(@blocks[..@blocks.size - 1], old @blocks) and identical(@open, old @open)
+
   @begin(:parallel(@steps.size, OpenCalls.new()), label)
 }
 
@@ -136,6 +149,9 @@ fn Writer.begin(edit self, take block: OpenBlock, label: Str) {
 pub fn Writer.branch(edit self, label: Str) fails Refusal {
   claim if fails { identical(self, old self) }
   claim succeeds == ((old self).may_end_branch() and (old @blocks).last() is not some(:optional(_)))
+  claim if succeeds {
+    identical(@blocks[..@blocks.size - 1], (old @blocks)[..old @blocks.size - 1])
+  }
 
   // The next branch of an alternative starts afresh, and will be held to what this one left.
   claim if succeeds and (old @blocks).last() is some(:alternative(on_entry, _)) {
@@ -153,6 +169,7 @@ pub fn Writer.branch(edit self, label: Str) fails Refusal {
 pub fn Writer.end(edit self) fails Refusal {
   claim if fails { identical(self, old self) }
   claim succeeds == (old self).may_end_branch()
+  claim if succeeds { identical(@blocks, (old @blocks)[..old @blocks.size - 1]) }
 
   // Whoever is active after an alternative was active at the end of its earlier branches, too.
   claim if succeeds and (old @blocks).last() is some(:alternative(_, some(left))) {
