@@ -5,6 +5,18 @@ pub fn outcomes(diagram: Diagram) -> List<Outcome> {
   diagram.steps().filter_map(step => if step is :call(_, outcome) { outcome } else { none })
 }
 
+// For each reply and give-up, the positions of the calls that it points back to.
+pub fn pairing(diagram: Diagram) -> List<List<Int>> {
+  var closed = List<List<Int>>()
+  for position, step in diagram.steps() {
+    if step is :reply(_, calls_back) | :give_up(_, calls_back) {
+      closed.push(calls_back.map(distance => position - distance))
+    }
+  }
+
+  closed
+}
+
 // A diagram with every kind of step, and a loop.
 pub fn sample() -> Diagram {
   var writer = Writer.new()

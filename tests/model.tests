@@ -2,7 +2,7 @@
 
 import random
 import seqdiagram { BlockKind, Outcome, Writer }
-import ./helpers { outcomes }
+import ./helpers { outcomes, pairing }
 import ./scripts { Action, Route, perform, random_actions }
 
 data Call { position: Int, route: Route }
@@ -22,6 +22,8 @@ data Model {
   calls: List<Int> = [],
   answered: Set<Int> = Set(),
   given_up: Set<Int> = Set(),
+  // For each reply and give-up, the positions of the calls that it closes on some way.
+  closed: List<List<Int>> = [],
 }
 
 fn can_answer(waiting: Waiting, route: Route) -> Bool {
@@ -32,12 +34,14 @@ fn routes_of(way: Way) -> List<Text> { way.map(waiting => "{waiting.call.route}"
 
 fn Model.close(edit self, route: Route, is_reply: Bool) -> Bool {
   if not @ways.all(way => way.any(waiting => can_answer(waiting, route))) { return false }
+  var positions = Set<Int>()
   for edit way in @ways {
     newest = way.find_last_where(waiting => can_answer(waiting, route)) else panic("just checked")
-    position = way.remove(newest).call.position
-    if is_reply { @answered.add(position) } else { @given_up.add(position) }
+    positions.add(way.remove(newest).call.position)
   }
 
+  if is_reply { @answered.add_all(positions) } else { @given_up.add_all(positions) }
+  @closed.push(positions.keys().sorted())
   true
 }
 
@@ -115,7 +119,7 @@ fn Model.outcome(self, position: Int) -> Outcome {
   if is_open or @given_up.has(position) { :maybe_unanswered } else { :answered }
 }
 
-test "refusals, active participants and marks are right on every way through the blocks" {
+test "refusals, pairing, active participants and marks are right on every way through the blocks" {
   var rng = random.new(1), marks_seen = Set<Outcome>()
   for _ in 0..2000 {
     var writer = Writer.new(["A", "B", "C"]), model = Model {}
@@ -127,7 +131,9 @@ test "refusals, active participants and marks are right on every way through the
       }
 
       if model.blocks.is_empty() {
-        marks = outcomes(writer.finish())
+        diagram = writer.finish()
+        expect pairing(diagram) == model.closed
+        marks = outcomes(diagram)
         expect marks == model.calls.map(position => model.outcome(position))
         marks_seen.extend(marks)
       } else {
