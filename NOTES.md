@@ -27,6 +27,8 @@
 - An alternative's branches are taken to cover every case, even if there's only one.
 - Only one branch of a parallel block can answer a call from before it. None of the others can if that
   branch may have answered it and called again.
+- The newest open call is the one that was written last, so after a parallel block it's a later
+  branch's. That's decided for each way through the blocks, and a reply is paired with the call of each.
 - Two exchanges are repeats if their participants, labels, pairing and marks are the same. Ids don't count.
 - Two repeats are enough for a loop, and a lone note or unanswered call counts as an exchange.
 - Folding reads from the top, and takes the repeat that covers the most steps from each point.

@@ -49,7 +49,7 @@ pub fn OpenBlock.next_branch(edit self, edit open: OpenCalls) fails Refusal {
       if left is some(earlier) { merge(edit open, earlier) }
       left = replace(edit open, copy on_entry)
     }
-    :parallel(start, set_aside) => set_aside.append(open.take_since(start))
+    :parallel(start, set_aside) => open.end_parallel_branch(start, edit set_aside)
   }
 }
 
@@ -62,11 +62,7 @@ pub fn OpenBlock.end(self, edit open: OpenCalls) fails Refusal {
   match self {
     :optional(on_entry) => merge(edit open, on_entry)
     :alternative(_, left) => if left is some(earlier) { merge(edit open, earlier) }
-    :parallel(start, set_aside) => {
-      from_last_branch = open.take_since(start)
-      open.append(set_aside)
-      open.append(from_last_branch)
-    }
+    :parallel(start, set_aside) => open.end_parallel(start, set_aside)
   }
 }
 

@@ -1,13 +1,25 @@
 // The calls that are waiting for a reply.
 
+import ./tallies { Tallies }
+
 // A reply can only answer a call that has the same key.
 pub data CallKey { caller: Text, callee: Text, id: Text? }
 
 // A call that's open after an alternative has a position for each branch that made it.
 pub data OpenCall { positions: List<Int> }
 
-// Each key has a stack, with its newest call last. A key with no open call has no entry.
-pub type OpenCalls { stacks: Map<CallKey, List<OpenCall>> = Map() }
+fn OpenCall.join(edit self, positions: [Int]) {
+  @positions.extend(positions)
+  @positions.sort()
+  @positions.dedup()
+}
+
+pub type OpenCalls {
+  // Each key has a stack, with its newest call last. A key with no open call has no entry.
+  stacks: Map<CallKey, List<OpenCall>> = Map(),
+  // What the current branch of the innermost parallel block has done, or none outside of those.
+  tallies: Tallies? = none,
+}
 
 pub fn OpenCalls.new() -> OpenCalls {
   claim every key: CallKey { result.count(key) == 0 }
@@ -23,6 +35,7 @@ pub fn OpenCalls.push(edit self, key: CallKey, take call: OpenCall) {
   }
 
   @stacks.get_or_insert(key, []).push(call)
+  if edit @tallies is some(tallies) { tallies.count_call(key) }
 }
 
 // Closes the newest call with this key.
@@ -38,7 +51,13 @@ pub fn OpenCalls.pop(edit self, key: CallKey) -> OpenCall? {
   if @count(key) == 0 { return none }
   call = @stacks[key].pop()
   if @stacks[key].is_empty() { @stacks.swap_remove(key) }
+  if edit @tallies is some(tallies) { tallies.count_close(key) }
   call
+}
+
+// Whether both have the same calls open.
+pub spec fn OpenCalls.has_same_calls(self, other: OpenCalls) -> Bool {
+  identical(@stacks, other.stacks)
 }
 
 // The participants that are working on a call.
@@ -81,17 +100,63 @@ pub fn OpenCalls.join(edit self, other: OpenCalls) {
   claim @agrees_with(old self)
 
   for key, stack in other.stacks {
-    for height, call in stack {
-      edit positions = @stacks[key][height].positions
-      positions.extend(call.positions)
-      positions.sort()
-      positions.dedup()
+    for height, call in stack { @stacks[key][height].join(call.positions) }
+  }
+
+  if edit @tallies is some(tallies) and other.tallies is some(theirs) { tallies.join(theirs) }
+}
+
+// Begins a parallel block, and returns what's set aside until it ends. That's no calls yet, but it
+// has the tallies of any parallel block around this one.
+pub fn OpenCalls.begin_parallel(edit self) -> OpenCalls {
+  OpenCalls { tallies: replace(edit @tallies, Tallies.new()) }
+}
+
+// Ends a branch of the parallel block that began at `start`, and sets aside the calls that it made.
+pub fn OpenCalls.end_parallel_branch(edit self, start: Int, edit set_aside: OpenCalls) {
+  branch = replace(edit @tallies, Tallies.new()) else panic("a parallel block has tallies")
+  if edit set_aside.tallies is some(outer) {
+    outer.count_branch(branch, key => set_aside.stacks.get(key)?.size else 0)
+  }
+
+  for key, stack in @take_since(start).stacks {
+    closed = branch.closed(key)
+    edit earlier = set_aside.stacks.get_or_insert(key, [])
+    if closed.size == 1 {
+      earlier.extend(stack)
+    } else {
+      most = closed[closed.size - 1]
+      earlier = interleave(earlier, stack, start, closed.map(count => most - count))
     }
   }
 }
 
+// Ends the last branch of a parallel block, and brings back what was set aside.
+pub fn OpenCalls.end_parallel(edit self, start: Int, take set_aside: OpenCalls) {
+  @end_parallel_branch(start, edit set_aside)
+  for key, stack in set_aside.stacks { @stacks.get_or_insert(key, []).extend(stack) }
+  @tallies = set_aside.tallies
+}
+
+// Puts the calls of a parallel branch together with those of the branches above it. On a way that
+// didn't close them, the branch still has calls from before `start`, and those go underneath.
+// `kept` has the number of them on each way.
+fn interleave(earlier: [OpenCall], later: [OpenCall], start: Int, kept: [Int]) -> List<OpenCall> {
+  var stack = List.filled(earlier.size + later.size, OpenCall { positions: [] })
+  for height, call in later {
+    stack[height].join(call.positions.filter(position => position < start))
+    stack[earlier.size + height].join(call.positions.filter(position => position >= start))
+  }
+
+  for count in kept {
+    for height, call in earlier { stack[count + height].join(call.positions) }
+  }
+
+  stack
+}
+
 // Removes and returns the calls that, on any way through the blocks, were made at `start` or later.
-pub fn OpenCalls.take_since(edit self, start: Int) -> OpenCalls {
+fn OpenCalls.take_since(edit self, start: Int) -> OpenCalls {
   var taken = OpenCalls {}
   for key, edit stack in @stacks {
     older = stack.partition_point(call => call.positions.all(position => position < start))
@@ -100,9 +165,4 @@ pub fn OpenCalls.take_since(edit self, start: Int) -> OpenCalls {
 
   @stacks.retain((_, stack) => not stack.is_empty())
   taken
-}
-
-// Adds calls that are newer than all of these.
-pub fn OpenCalls.append(edit self, newer: OpenCalls) {
-  for key, stack in newer.stacks { @stacks.get_or_insert(key, []).extend(stack) }
 }

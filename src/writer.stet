@@ -135,9 +135,10 @@ pub fn Writer.begin_alternative(edit self, condition: Str) {
 // Begins a block whose branches all happen, in no set order. So a branch can't answer another's
 // call, and only one of them can answer a call from before the block.
 pub fn Writer.begin_parallel(edit self, label: Str) {
-  claim identical(@blocks[..@blocks.size - 1], old @blocks) and identical(@open, old @open)
+  claim identical(@blocks[..@blocks.size - 1], old @blocks) and @open.has_same_calls(old @open)
 
-  @begin(:parallel(@steps.size, OpenCalls.new()), label)
+  set_aside = @open.begin_parallel()
+  @begin(:parallel(@steps.size, set_aside), label)
 }
 
 fn Writer.begin(edit self, take block: OpenBlock, label: Str) {

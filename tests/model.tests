@@ -3,14 +3,14 @@
 import random
 import seqdiagram { BlockKind, Outcome, Writer }
 import ./helpers { outcomes, pairing }
-import ./scripts { Action, Route, perform, random_actions }
+import ./scripts { Action, Route, nested_actions, perform, random_actions }
 
 data Call { position: Int, route: Route }
 
 // `hidden_at` is the depth of the parallel block whose other branches can't answer the call.
 data Waiting { call: Call, hidden_at: Int? = none }
 
-// One way through the blocks is just the calls that are open on it, oldest first.
+// One way through the blocks is just the calls that are open on it, in the order they were written.
 type Way = List<Waiting>
 
 data Block { kind: BlockKind, start: Int, on_entry: List<Way>, finished: List<Way> }
@@ -48,27 +48,29 @@ fn Model.close(edit self, route: Route, is_reply: Bool) -> Bool {
 // Leaves the next parallel branch just as many calls of each route as, on every way, are from
 // before the block and still open.
 fn Model.hide_branch(edit self, start: Int) {
-  ways = copy @ways
+  var always_there = Map<Route, Int>()
+  for route in Set.of(@ways[0].map(waiting => waiting.call.route)) {
+    counts = @ways.map(way => {
+      way.count(waiting => can_answer(waiting, route) and waiting.call.position < start)
+    })
+
+    always_there[route] = counts.min() else panic("there is always a way")
+  }
+
   for edit way in @ways {
     var seen = Map<Route, Int>()
     for edit waiting in way {
       route = waiting.call.route
       if waiting.hidden_at is not none { continue }
       seen.increment(route)
-      is_always_there = ways.all(other => {
-        other.count(rival => can_answer(rival, route) and rival.call.position < start)
-          >= seen[route]
-      })
-
-      if not is_always_there { waiting.hidden_at = @blocks.size }
+      if seen[route] > always_there[route] { waiting.hidden_at = @blocks.size }
     }
   }
 }
 
-// When a parallel block ends, the calls of its branches are the newest, in the branches' order.
+// When a parallel block ends, the calls that it hid can be answered again.
 fn Model.reveal_branches(edit self) {
   for edit way in @ways {
-    way.sort_by(waiting => waiting.hidden_at == @blocks.size)
     for edit waiting in way {
       if waiting.hidden_at == @blocks.size { waiting.hidden_at = none }
     }
@@ -119,27 +121,43 @@ fn Model.outcome(self, position: Int) -> Outcome {
   if is_open or @given_up.has(position) { :maybe_unanswered } else { :answered }
 }
 
+// Returns the outcomes that the calls had, at each point where the diagram could be finished.
+fn compare_with_model(actions: [Action]) -> Set<Outcome> {
+  var writer = Writer.new(["A", "B", "C"]), model = Model {}, marks_seen = Set<Outcome>()
+  for action in actions {
+    expect perform(edit writer, action) == model.perform(action)
+    active = writer.active()
+    for way in model.ways {
+      expect active == Set.of(way.map(waiting => waiting.call.route.callee)).keys().sorted()
+    }
+
+    if model.blocks.is_empty() {
+      diagram = writer.finish()
+      expect pairing(diagram) == model.closed
+      marks = outcomes(diagram)
+      expect marks == model.calls.map(position => model.outcome(position))
+      marks_seen.extend(marks)
+    } else {
+      expect writer.finish() fails :unclosed_block
+    }
+  }
+
+  marks_seen
+}
+
 test "refusals, pairing, active participants and marks are right on every way through the blocks" {
   var rng = random.new(1), marks_seen = Set<Outcome>()
   for _ in 0..2000 {
-    var writer = Writer.new(["A", "B", "C"]), model = Model {}
-    for action in random_actions(edit rng, 40) {
-      expect perform(edit writer, action) == model.perform(action)
-      for way in model.ways {
-        expect writer.active()
-          == Set.of(way.map(waiting => waiting.call.route.callee)).keys().sorted()
-      }
+    marks_seen.add_all(compare_with_model(random_actions(edit rng, 40)))
+  }
 
-      if model.blocks.is_empty() {
-        diagram = writer.finish()
-        expect pairing(diagram) == model.closed
-        marks = outcomes(diagram)
-        expect marks == model.calls.map(position => model.outcome(position))
-        marks_seen.extend(marks)
-      } else {
-        expect writer.finish() fails :unclosed_block
-      }
-    }
+  expect marks_seen.size == 3
+}
+
+test "so they are where blocks that answer and call again are nested in parallel ones" {
+  var rng = random.new(7), marks_seen = Set<Outcome>()
+  for _ in 0..500 {
+    marks_seen.add_all(compare_with_model(nested_actions(edit rng)))
   }
 
   expect marks_seen.size == 3

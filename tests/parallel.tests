@@ -1,5 +1,5 @@
 import seqdiagram { Writer }
-import ./helpers { outcomes }
+import ./helpers { outcomes, pairing }
 
 test "calls that branches leave open are answered after the block" {
   var writer = Writer.new()
@@ -55,4 +55,37 @@ test "a call that a branch may have replaced is out of the other branches' reach
   writer.end()
   writer.reply("B", "A", "tell")
   expect outcomes(writer.finish()) == [:answered, :answered]
+}
+
+// An optional block that answers some calls, and makes as many again.
+fn maybe_retry(edit writer: Writer, calls: Int) {
+  writer.begin_optional("busy")
+  for _ in 0..calls { writer.reply("B", "A", "later") }
+  for _ in 0..calls { writer.call("A", "B", "ask again") }
+  writer.end()
+}
+
+test "a call from before the block stays older than a branch's, if a later one may replace it" {
+  var writer = Writer.new()
+  writer.call("A", "B", "before")  // 0
+  writer.begin_parallel("")
+  writer.call("A", "B", "beside")  // 2
+  writer.branch("")
+  maybe_retry(edit writer, 1)  // It may call at 6.
+  writer.end()
+  writer.reply("B", "A", "tell")
+  expect pairing(writer.finish()).last() == [2, 6]
+  expect outcomes(writer.finish()) == [:maybe_unanswered, :maybe_unanswered, :answered]
+}
+
+test "two calls that are replaced together or not at all have no other call between them" {
+  var writer = Writer.new()
+  for _ in 0..2 { writer.call("A", "B", "before") }  // 0 and 1
+  writer.begin_parallel("")
+  writer.call("A", "B", "beside")  // 3
+  writer.branch("")
+  maybe_retry(edit writer, 2)  // It may call at 8 and 9.
+  writer.end()
+  for _ in 0..3 { writer.reply("B", "A", "tell") }
+  expect pairing(writer.finish())[2..] == [[3, 9], [1, 8], [0, 3]]
 }

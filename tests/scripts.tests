@@ -46,6 +46,72 @@ pub fn random_actions(edit rng: Rng, size: Int) -> List<Action> {
   actions
 }
 
+// Actions whose blocks nest deeply, and all end. Their branches answer calls from before them and
+// call again, which is where the ways through the blocks differ most.
+pub fn nested_actions(edit rng: Rng) -> List<Action> {
+  var script = Script { routes: routes[..rng.between(1, 2)] }
+  for _ in 0..rng.below(6) { script.add(:call(script.pick_route(edit rng))) }
+  for _ in 0..rng.between(1, 2) { script.add_block(edit rng, 3) }
+
+  // Replies show the order in which the blocks left their calls.
+  for _ in 0..rng.below(12) { script.add(:reply(script.pick_route(edit rng))) }
+  script.actions
+}
+
+// `balance` has each route's accepted calls, less its accepted replies and give-ups.
+type Script {
+  routes: List<Route>,
+  actions: List<Action> = [],
+  writer: Writer = Writer.new(),
+  balance: Map<Route, Int> = Map(),
+}
+
+fn Script.pick_route(self, edit rng: Rng) -> Route { @routes[rng.below(@routes.size)] }
+
+fn Script.add(edit self, action: Action) {
+  @actions.push(action)
+  if not perform(edit @writer, action) { return }
+  if action is :call(route) { @balance.increment(route) }
+  if action is :reply(route) | :give_up(route) { @balance[route] -= 1 }
+}
+
+fn Script.add_block(edit self, edit rng: Rng, levels: Int) {
+  is_parallel = rng.below(3) < levels
+  kind: BlockKind = if is_parallel and levels > 1 { :parallel } else { BlockKind.all[rng.below(2)] }
+  on_entry = copy @balance
+  var target = copy on_entry
+  @add(:begin(kind))
+  for branch in 0..if kind == :optional { 1 } else { rng.between(2, 3) } {
+    if branch > 0 { @add(:branch) }
+    if kind == :alternative { @balance = on_entry }
+    for _ in 0..rng.between(1, 2) { @add_part(edit rng, levels - 1) }
+    if kind == :alternative and branch == 0 { target = @balance }
+    if kind != :parallel { @restore(target) }
+  }
+
+  @add(:end)
+}
+
+fn Script.add_part(edit self, edit rng: Rng, levels: Int) {
+  if levels > 0 and rng.below(2) == 0 { return @add_block(edit rng, levels) }
+  route = @pick_route(edit rng)
+  for _ in 0..rng.below(3) {
+    @add(if rng.below(8) == 0 { :give_up(route) } else { :reply(route) })
+  }
+
+  for _ in 0..rng.below(3) { @add(:call(route)) }
+}
+
+// Calls or replies until the branch may end.
+fn Script.restore(edit self, target: Map<Route, Int>) {
+  for route in copy @routes {
+    missing = (target.get(route) else 0) - (@balance.get(route) else 0)
+    for _ in 0..missing.abs() {
+      @add(if missing > 0 { :call(route) } else { :reply(route) })
+    }
+  }
+}
+
 // Returns whether the writer accepted the action.
 pub fn perform(edit writer: Writer, action: Action) -> Bool {
   {
