@@ -27,9 +27,23 @@ pub fn OpenCalls.new() -> OpenCalls {
   OpenCalls {}
 }
 
-pub fn OpenCalls.count(self, key: CallKey) -> Int { @stacks.get(key)?.size else 0 }
+// The open calls with this key, oldest first.
+pub spec fn OpenCalls.stack(self, key: CallKey) -> [OpenCall] { @stacks.get(key) else [] }
+
+// Whether these are the calls of `before`, and then one more with this key.
+pub spec fn OpenCalls.is_one_more(self, before: OpenCalls, key: CallKey, call: OpenCall) -> Bool {
+  @stack(key) == before.stack(key) + [call]
+    and every other: CallKey { other == key or @stack(other) == before.stack(other) }
+}
+
+pub fn OpenCalls.count(self, key: CallKey) -> Int {
+  claim result == @stack(key).size
+
+  @stacks.get(key)?.size else 0
+}
 
 pub fn OpenCalls.push(edit self, key: CallKey, take call: OpenCall) {
+  claim @is_one_more(old self, key, old call)
   claim every other: CallKey {
     @count(other) == (old self).count(other) + if other == key { 1 } else { 0 }
   }
@@ -42,6 +56,7 @@ pub fn OpenCalls.push(edit self, key: CallKey, take call: OpenCall) {
 pub fn OpenCalls.pop(edit self, key: CallKey) -> OpenCall? {
   claim (result is none) == ((old self).count(key) == 0)
   claim if result is none { identical(self, old self) }
+  claim if result is some(call) { (old self).is_one_more(self, key, call) }
   claim if result is not none {
     every other: CallKey {
       @count(other) == (old self).count(other) - if other == key { 1 } else { 0 }

@@ -34,6 +34,7 @@ pub fn Writer.call(edit self, from: Str, to: Str, label: Str, id: Str? = none) {
   spec key = CallKey { caller: from, callee: to, id }
 
   claim @steps == old @steps + [:call(Message { from, to, label }, :unanswered)]
+  claim @open.is_one_more(old @open, key, OpenCall { positions: [old @steps.size] })
   claim every other: CallKey {
     @open.count(other) == (old @open).count(other) + if other == key { 1 } else { 0 }
   }
@@ -52,8 +53,9 @@ pub fn Writer.reply(edit self, from: Str, to: Str, label: Str, id: Str? = none) 
   claim if fails { identical(self, old self) } else { closed_one(old @open, @open, key) }
   claim if succeeds {
     @steps[..@steps.size - 1] == old @steps
-      and @steps.last() is some(:reply(message, _))
+      and @steps.last() is some(:reply(message, calls_back))
       and message == Message { from, to, label }
+      and @closed_last(old self, key, calls_back)
   }
 
   calls_back = @close(CallKey { caller: to, callee: from, id })
@@ -66,6 +68,12 @@ pub fn Writer.give_up(edit self, from: Str, to: Str, label: Str, id: Str? = none
 
   claim fails == ((old @open).count(key) == 0)
   claim if fails { identical(self, old self) } else { closed_one(old @open, @open, key) }
+  claim if succeeds {
+    @steps[..@steps.size - 1] == old @steps
+      and @steps.last() is some(:give_up(message, calls_back))
+      and message == Message { from, to, label }
+      and @closed_last(old self, key, calls_back)
+  }
 
   calls_back = @close(CallKey { caller: from, callee: to, id })
   @steps.push(:give_up(Message { from, to, label }, calls_back))
@@ -82,11 +90,27 @@ spec fn closed_one(before: OpenCalls, after: OpenCalls, key: CallKey) -> Bool {
   }
 }
 
+// Whether the step after those of `before` closed the last open call with this key and no other,
+// and `calls_back` leads from that step to just that call.
+spec fn Writer.closed_last(self, before: Writer, key: CallKey, calls_back: [Int]) -> Bool {
+  before.open.stack(key).last() is some(call)
+    and before.open.is_one_more(@open, key, call)
+    and calls_back.size == call.positions.size
+    and every i, distance in calls_back { before.steps.size - distance == call.positions[i] }
+}
+
 // Adds a note on one participant's lifeline.
-pub fn Writer.note(edit self, over: Str, text: Str) { @note_across(over, over, text) }
+pub fn Writer.note(edit self, over: Str, text: Str) {
+  claim @steps == old @steps + [:note(Note { first: over, last: over, text })]
+  claim identical(@open, old @open)
+
+  @note_across(over, over, text)
+}
 
 // Adds a note that reaches from one participant's lifeline to another's.
 pub fn Writer.note_across(edit self, first: Str, last: Str, text: Str) {
+  claim @steps == old @steps + [:note(Note { first, last, text })] and identical(@open, old @open)
+
   @participants.add(first)
   @participants.add(last)
   @steps.push(:note(Note { first, last, text }))
@@ -118,6 +142,7 @@ fn Writer.add_entry(edit self, entry: Entry) fails Refusal {
 
 // Begins a block that may be skipped. It has to leave open just the calls that it found open.
 pub fn Writer.begin_optional(edit self, condition: Str) {
+  claim @steps == old @steps + [:begin(:optional, condition)]
   claim identical(@blocks, old @blocks + [:optional(old @open)]) and identical(@open, old @open)
 
   @begin(:optional(@open), condition)
@@ -126,6 +151,7 @@ pub fn Writer.begin_optional(edit self, condition: Str) {
 // Begins a block in which exactly one branch happens. Each starts from the calls that are open now,
 // and all have to leave the same calls open.
 pub fn Writer.begin_alternative(edit self, condition: Str) {
+  claim @steps == old @steps + [:begin(:alternative, condition)]
   claim identical(@blocks, old @blocks + [:alternative(old @open, none)])
   claim identical(@open, old @open)
 
@@ -135,6 +161,7 @@ pub fn Writer.begin_alternative(edit self, condition: Str) {
 // Begins a block whose branches all happen, in no set order. So a branch can't answer another's
 // call, and only one of them can answer a call from before the block.
 pub fn Writer.begin_parallel(edit self, label: Str) {
+  claim @steps == old @steps + [:begin(:parallel, label)]
   claim identical(@blocks[..@blocks.size - 1], old @blocks) and @open.has_same_calls(old @open)
 
   set_aside = @open.begin_parallel()
@@ -154,6 +181,10 @@ pub fn Writer.branch(edit self, label: Str) fails Refusal {
     identical(@blocks[..@blocks.size - 1], (old @blocks)[..old @blocks.size - 1])
   }
 
+  claim if succeeds and (old @blocks).last() is some(block) {
+    @steps == old @steps + [:branch(block.kind(), label)]
+  }
+
   // The next branch of an alternative starts afresh, and will be held to what this one left.
   claim if succeeds and (old @blocks).last() is some(:alternative(on_entry, _)) {
     identical(@open, on_entry)
@@ -171,6 +202,9 @@ pub fn Writer.end(edit self) fails Refusal {
   claim if fails { identical(self, old self) }
   claim succeeds == (old self).may_end_branch()
   claim if succeeds { identical(@blocks, (old @blocks)[..old @blocks.size - 1]) }
+  claim if succeeds and (old @blocks).last() is some(block) {
+    @steps == old @steps + [:end(block.kind())]
+  }
 
   // Whoever is active after an alternative was active at the end of its earlier branches, too.
   claim if succeeds and (old @blocks).last() is some(:alternative(_, some(left))) {
