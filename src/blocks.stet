@@ -1,8 +1,8 @@
 // What a block does to the open calls, as each of its branches ends.
 
-import ./open_calls { OpenCalls }
+import ./open_calls { CallKey, OpenCalls }
 import ./refusal { Refusal }
-import ./steps { BlockKind }
+import ./steps { BlockKind, Step, is_call_at }
 
 // A block that was begun and not yet ended.
 pub type OpenBlock =
@@ -21,6 +21,21 @@ pub fn OpenBlock.kind(self) -> BlockKind {
   }
 }
 
+// Whether the block remembers an open call at this position.
+pub spec fn OpenBlock.holds(self, key: CallKey, position: Int) -> Bool {
+  match self {
+    :optional(calls) | :parallel(_, calls) => calls.holds(key, position)
+    :alternative(on_entry, left) =>
+      on_entry.holds(key, position) or (left is some(calls) and calls.holds(key, position))
+  }
+}
+
+pub spec fn OpenBlock.has_calls_among(self, steps: [Step]) -> Bool {
+  every key: CallKey, position: Int {
+    if @holds(key, position) { is_call_at(steps, position, key.caller, key.callee) }
+  }
+}
+
 // Whether the current branch may end with these calls open.
 pub spec fn OpenBlock.accepts(self, open: OpenCalls) -> Bool {
   match self {
@@ -34,6 +49,12 @@ pub spec fn OpenBlock.accepts(self, open: OpenCalls) -> Bool {
 pub fn OpenBlock.next_branch(edit self, edit open: OpenCalls) fails Refusal {
   claim succeeds == (old self is not :optional(_) and (old self).accepts(old open))
   claim if fails { identical(self, old self) and identical(open, old open) }
+
+  // No call is forgotten or made up.
+  claim every key: CallKey, position: Int {
+    (open.holds(key, position) or @holds(key, position))
+      == ((old open).holds(key, position) or (old self).holds(key, position))
+  }
 
   // The next branch starts afresh, and will be held to what this one left.
   claim if succeeds and old self is :alternative(on_entry, _) {
@@ -58,6 +79,15 @@ pub fn OpenBlock.end(self, edit open: OpenCalls) fails Refusal {
   claim succeeds == @accepts(old open)
   claim if fails { identical(open, old open) }
   claim if self is not :parallel(_, _) { open.agrees_with(old open) }
+
+  // The calls that are open after the block are those that any of its branches left open.
+  claim if succeeds {
+    match self {
+      :optional(others) | :parallel(_, others) | :alternative(_, some(others)) =>
+        open.is_union(old open, others)
+      :alternative(_, none) => identical(open, old open)
+    }
+  }
 
   match self {
     :optional(on_entry) => merge(edit open, on_entry)

@@ -3,12 +3,14 @@ import ./drawing
 import ./figures { list_figures }
 import ./loops { Item, expanded }
 import ./mermaid
-import ./steps { Step }
+import ./steps { Step, is_paired }
 
 // A finished diagram. Only a Writer makes one, so its replies have calls and its blocks have ends.
 pub type Diagram { pub readonly participants: List<Text>, pub readonly items: List<Item> }
+  claim is_paired(expanded(@items))
 
 internal fn Diagram.of(take participants: List<Text>, take steps: List<Step>) -> Diagram {
+  proved require is_paired(steps)
   claim expanded(result.items) == old steps
 
   var items = List<Item>()

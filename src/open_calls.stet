@@ -1,18 +1,11 @@
 // The calls that are waiting for a reply.
 
+import ./stacks { OpenCall, has_position }
+import ./steps { Step, is_call_at }
 import ./tallies { Tallies }
 
 // A reply can only answer a call that has the same key.
 pub data CallKey { caller: Text, callee: Text, id: Text? }
-
-// A call that's open after an alternative has a position for each branch that made it.
-pub data OpenCall { positions: List<Int> }
-
-fn OpenCall.join(edit self, positions: [Int]) {
-  @positions.extend(positions)
-  @positions.sort()
-  @positions.dedup()
-}
 
 pub type OpenCalls {
   // Each key has a stack, with its newest call last. A key with no open call has no entry.
@@ -20,6 +13,7 @@ pub type OpenCalls {
   // What the current branch of the innermost parallel block has done, or none outside of those.
   tallies: Tallies? = none,
 }
+  claim every _, stack in @stacks { not stack.is_empty() }
 
 pub fn OpenCalls.new() -> OpenCalls {
   claim every key: CallKey { result.count(key) == 0 }
@@ -29,6 +23,23 @@ pub fn OpenCalls.new() -> OpenCalls {
 
 // The open calls with this key, oldest first.
 pub spec fn OpenCalls.stack(self, key: CallKey) -> [OpenCall] { @stacks.get(key) else [] }
+
+// Whether the call at this position is open, on some way through the blocks.
+pub spec fn OpenCalls.holds(self, key: CallKey, position: Int) -> Bool {
+  has_position(@stack(key), position)
+}
+
+// Whether each of these is a call among the steps, from its key's caller to its callee.
+pub spec fn OpenCalls.are_among(self, steps: [Step]) -> Bool {
+  every key: CallKey, position: Int {
+    if @holds(key, position) { is_call_at(steps, position, key.caller, key.callee) }
+  }
+}
+
+// Whether these are the calls of `a` and `b`, with none lost and none made up.
+pub spec fn OpenCalls.is_union(self, a: OpenCalls, b: OpenCalls) -> Bool {
+  every key: CallKey { stacks.is_union(@stack(key), a.stack(key), b.stack(key)) }
+}
 
 // Whether these are the calls of `before`, and then one more with this key.
 pub spec fn OpenCalls.is_one_more(self, before: OpenCalls, key: CallKey, call: OpenCall) -> Bool {
@@ -76,10 +87,18 @@ pub spec fn OpenCalls.has_same_calls(self, other: OpenCalls) -> Bool {
 }
 
 // The participants that are working on a call.
-pub fn OpenCalls.callees(self) -> Set<Text> { Set.of(@stacks.map((key, _) => key.callee)) }
+pub fn OpenCalls.callees(self) -> Set<Text> {
+  claim every name: Text { result.has(name) == @keeps_active(name) }
+
+  Set.of(@stacks.map((key, _) => key.callee))
+}
 
 // The position of every step that's still waiting.
 pub fn OpenCalls.positions(self) -> List<Int> {
+  claim every position: Int {
+    result.has(position) == any key: CallKey { @holds(key, position) }
+  }
+
   @stacks.values().flat_map(stack => stack.flat_map(call => call.positions))
 }
 
@@ -109,14 +128,12 @@ pub fn OpenCalls.find_difference(self, other: OpenCalls) -> CallKey? {
 }
 
 // Joins the calls that another branch left open to these, so that one later reply answers whichever
-// was made. Calls are joined if they stand at the same height in their key's stack.
+// was made.
 pub fn OpenCalls.join(edit self, other: OpenCalls) {
   proved require @agrees_with(other)
-  claim @agrees_with(old self)
+  claim @agrees_with(old self) and @is_union(old self, other)
 
-  for key, stack in other.stacks {
-    for height, call in stack { @stacks[key][height].join(call.positions) }
-  }
+  for key, stack in other.stacks { stacks.join(edit @stacks[key], stack) }
 
   if edit @tallies is some(tallies) and other.tallies is some(theirs) { tallies.join(theirs) }
 }
@@ -129,49 +146,77 @@ pub fn OpenCalls.begin_parallel(edit self) -> OpenCalls {
 
 // Ends a branch of the parallel block that began at `start`, and sets aside the calls that it made.
 pub fn OpenCalls.end_parallel_branch(edit self, start: Int, edit set_aside: OpenCalls) {
+  claim every key: CallKey {
+    @count(key) + set_aside.count(key) == (old self).count(key) + (old set_aside).count(key)
+  }
+
+  claim every key: CallKey, position: Int {
+    (@holds(key, position) or set_aside.holds(key, position))
+      == ((old self).holds(key, position) or (old set_aside).holds(key, position))
+  }
+
   branch = replace(edit @tallies, Tallies.new()) else panic("a parallel block has tallies")
   if edit set_aside.tallies is some(outer) {
     outer.count_branch(branch, key => set_aside.stacks.get(key)?.size else 0)
   }
 
-  for key, stack in @take_since(start).stacks {
+  taken = @take_since(start)
+  for key, stack in taken.stacks {
+    invariant every other: CallKey {
+      if taken.stacks.has(other) and not _rest.has(other) {
+        stacks.is_sum(set_aside.stack(other), (old set_aside).stack(other), taken.stack(other))
+      } else {
+        set_aside.stack(other) == (old set_aside).stack(other)
+      }
+    }
+
     closed = branch.closed(key)
     edit earlier = set_aside.stacks.get_or_insert(key, [])
     if closed.size == 1 {
-      earlier.extend(stack)
+      stacks.append(edit earlier, stack)
     } else {
       most = closed[closed.size - 1]
-      earlier = interleave(earlier, stack, start, closed.map(count => most - count))
+      earlier = stacks.interleave(earlier, stack, start, closed.map(count => most - count))
     }
   }
 }
 
 // Ends the last branch of a parallel block, and brings back what was set aside.
 pub fn OpenCalls.end_parallel(edit self, start: Int, take set_aside: OpenCalls) {
+  claim every key: CallKey {
+    @count(key) == (old self).count(key) + (old set_aside).count(key)
+  }
+
+  claim @is_union(old self, old set_aside)
+
   @end_parallel_branch(start, edit set_aside)
-  for key, stack in set_aside.stacks { @stacks.get_or_insert(key, []).extend(stack) }
+  spec before = self
+  for key, stack in set_aside.stacks {
+    invariant every other: CallKey {
+      if set_aside.stacks.has(other) and not _rest.has(other) {
+        stacks.is_sum(@stack(other), before.stack(other), set_aside.stack(other))
+      } else {
+        @stack(other) == before.stack(other)
+      }
+    }
+
+    stacks.append(edit @stacks.get_or_insert(key, []), stack)
+  }
+
   @tallies = set_aside.tallies
-}
-
-// Puts the calls of a parallel branch together with those of the branches above it. On a way that
-// didn't close them, the branch still has calls from before `start`, and those go underneath.
-// `kept` has the number of them on each way.
-fn interleave(earlier: [OpenCall], later: [OpenCall], start: Int, kept: [Int]) -> List<OpenCall> {
-  var stack = List.filled(earlier.size + later.size, OpenCall { positions: [] })
-  for height, call in later {
-    stack[height].join(call.positions.filter(position => position < start))
-    stack[earlier.size + height].join(call.positions.filter(position => position >= start))
-  }
-
-  for count in kept {
-    for height, call in earlier { stack[count + height].join(call.positions) }
-  }
-
-  stack
 }
 
 // Removes and returns the calls that, on any way through the blocks, were made at `start` or later.
 fn OpenCalls.take_since(edit self, start: Int) -> OpenCalls {
+  claim every key: CallKey { @stack(key) + result.stack(key) == (old self).stack(key) }
+  claim (old self).is_union(self, result) by {
+    prove every key: CallKey {
+      stacks.is_union((old self).stack(key), @stack(key), result.stack(key))
+    } by {
+      stacks.has_position_in_parts(@stack(key), result.stack(key))
+    }
+  }
+
   var taken = OpenCalls {}
   for key, edit stack in @stacks {
     older = stack.partition_point(call => call.positions.all(position => position < start))

@@ -26,3 +26,27 @@ pub type Step =
   | begin(BlockKind, Text)
   | branch(BlockKind, Text)
   | end(BlockKind)
+
+// Whether a call from `caller` to `callee` stands at this position.
+pub spec fn is_call_at(steps: [Step], position: Int, caller: Text, callee: Text) -> Bool {
+  0 <= position < steps.size
+    and steps[position] is :call(message, _)
+    and message.from == caller
+    and message.to == callee
+}
+
+// Whether each reply points back to calls that went the other way, and each give-up to its
+// sender's.
+pub spec fn is_paired(steps: [Step]) -> Bool {
+  every at, step in steps {
+    match step {
+      :reply(message, calls_back) => every distance in calls_back {
+        distance > 0 and is_call_at(steps, at - distance, message.to, message.from)
+      }
+      :give_up(message, calls_back) => every distance in calls_back {
+        distance > 0 and is_call_at(steps, at - distance, message.from, message.to)
+      }
+      :call(_, _) | :note(_) | :begin(_, _) | :branch(_, _) | :end(_) => true
+    }
+  }
+}

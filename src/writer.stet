@@ -1,10 +1,11 @@
 import ./blocks { OpenBlock }
 import ./diagram { Diagram }
 import ./loops { expanded }
-import ./open_calls { CallKey, OpenCall, OpenCalls }
+import ./open_calls { CallKey, OpenCalls }
 import ./outcomes { is_marked, mark_outcomes }
 import ./refusal { Refusal }
-import ./steps { CallsBack, Message, Note, Step }
+import ./stacks { OpenCall }
+import ./steps { CallsBack, Message, Note, Step, is_call_at, is_paired }
 import ./trace { Entry, TraceError }
 
 // Collects a diagram one step at a time. A step that's refused changes nothing.
@@ -16,6 +17,10 @@ pub type Writer {
   // The innermost block is last.
   blocks: List<OpenBlock> = [],
 }
+  // A reply only ever points back to calls that it could be the answer to.
+  claim is_paired(@steps)
+  claim @open.are_among(@steps) and every block in @blocks { block.has_calls_among(@steps) }
+
   // What a branch will be held to doesn't change while the branch is written.
   claim every pub method except [begin_optional, begin_alternative, begin_parallel, branch, end] {
     identical(@blocks, old @blocks)
@@ -80,7 +85,14 @@ pub fn Writer.give_up(edit self, from: Str, to: Str, label: Str, id: Str? = none
 }
 
 fn Writer.close(edit self, key: CallKey) -> CallsBack fails Refusal {
+  claim if succeeds {
+    every distance in result {
+      is_call_at(@steps, @steps.size - distance, key.caller, key.callee)
+    }
+  }
+
   call = @open.pop(key) else fail :no_open_call(key)
+  prove every position in call.positions { (old @open).holds(key, position) }
   call.positions.map(position => @steps.size - position)
 }
 
@@ -169,6 +181,8 @@ pub fn Writer.begin_parallel(edit self, label: Str) {
 }
 
 fn Writer.begin(edit self, take block: OpenBlock, label: Str) {
+  proved require block.has_calls_among(@steps)
+
   @steps.push(:begin(block.kind(), label))
   @blocks.push(block)
 }
