@@ -1,6 +1,6 @@
 // The calls that are waiting for a reply.
 
-import ./stacks { OpenCall, has_position }
+import ./stacks { OpenCall, has_position, is_in_order }
 import ./steps { Step, is_call_at }
 import ./tallies { Tallies }
 
@@ -13,7 +13,7 @@ pub type OpenCalls {
   // What the current branch of the innermost parallel block has done, or none outside of those.
   tallies: Tallies? = none,
 }
-  claim every _, stack in @stacks { not stack.is_empty() }
+  claim every _, stack in @stacks { not stack.is_empty() and is_in_order(stack) }
 
 pub fn OpenCalls.new() -> OpenCalls {
   claim every key: CallKey { result.count(key) == 0 }
@@ -53,12 +53,18 @@ pub fn OpenCalls.count(self, key: CallKey) -> Int {
   @stacks.get(key)?.size else 0
 }
 
-pub fn OpenCalls.push(edit self, key: CallKey, take call: OpenCall) {
-  claim @is_one_more(old self, key, old call)
+pub fn OpenCalls.push(edit self, key: CallKey, position: Int) {
+  proved require every earlier: Int {
+    if @holds(key, earlier) { earlier < position }
+  }
+
+  claim @is_one_more(old self, key, OpenCall { positions: [position] })
   claim every other: CallKey {
     @count(other) == (old self).count(other) + if other == key { 1 } else { 0 }
   }
 
+  call = OpenCall { positions: [position] }
+  proof stacks.latest_goes_on_top(@stack(key), call, position)
   @stacks.get_or_insert(key, []).push(call)
   if edit @tallies is some(tallies) { tallies.count_call(key) }
 }
@@ -68,6 +74,10 @@ pub fn OpenCalls.pop(edit self, key: CallKey) -> OpenCall? {
   claim (result is none) == ((old self).count(key) == 0)
   claim if result is none { identical(self, old self) }
   claim if result is some(call) { (old self).is_one_more(self, key, call) }
+  claim if result is some(call) {
+    every other in @stack(key) { other.is_older_than(call) }
+  }
+
   claim if result is not none {
     every other: CallKey {
       @count(other) == (old self).count(other) - if other == key { 1 } else { 0 }
@@ -155,6 +165,11 @@ pub fn OpenCalls.end_parallel_branch(edit self, start: Int, edit set_aside: Open
       == ((old self).holds(key, position) or (old set_aside).holds(key, position))
   }
 
+  // The next branch can't answer a call that was made in the block.
+  claim every key: CallKey, position: Int {
+    if @holds(key, position) { position < start }
+  }
+
   branch = replace(edit @tallies, Tallies.new()) else panic("a parallel block has tallies")
   if edit set_aside.tallies is some(outer) {
     outer.count_branch(branch, key => set_aside.stacks.get(key)?.size else 0)
@@ -217,9 +232,13 @@ fn OpenCalls.take_since(edit self, start: Int) -> OpenCalls {
     }
   }
 
+  claim every key: CallKey, position: Int {
+    if @holds(key, position) { position < start }
+  }
+
   var taken = OpenCalls {}
   for key, edit stack in @stacks {
-    older = stack.partition_point(call => call.positions.all(position => position < start))
+    older = stacks.count_before(stack, start)
     if older < stack.size { taken.stacks[key] = stack.split_off(older) }
   }
 

@@ -4,6 +4,25 @@
 // A call that's open after an alternative has a position for each branch that made it.
 pub data OpenCall { positions: List<Int> }
 
+// Whether each of this call's positions comes before one of the other's, and each of the other's
+// after one of these. For calls with one position, that's just the order they were written in.
+pub spec fn OpenCall.is_older_than(self, other: OpenCall) -> Bool {
+  opaque
+
+  (every mine in @positions {
+    any theirs in other.positions { mine < theirs }
+  })
+    and every theirs in other.positions {
+      any mine in @positions { mine < theirs }
+    }
+}
+
+pub spec fn is_in_order(stack: [OpenCall]) -> Bool {
+  every height, call in stack {
+    not call.positions.is_empty() and every below in 0..height { stack[below].is_older_than(call) }
+  }
+}
+
 // Whether the call at this position is in the stack, on some way through the blocks.
 pub spec fn has_position(stack: [OpenCall], position: Int) -> Bool {
   opaque
@@ -28,18 +47,70 @@ pub proof fn has_position_in_parts(a: [OpenCall], b: [OpenCall]) { claim is_unio
 // Joins the calls that stand at the same height, so that one reply answers whichever was made.
 pub fn join(edit stack: [OpenCall], other: [OpenCall]) {
   require stack.size == other.size
-  claim is_union(stack, old stack, other)
+  proved require is_in_order(stack) and is_in_order(other)
+  claim is_union(stack, old stack, other) and is_in_order(stack)
 
   for height, call in other {
     invariant is_union(stack, old stack, other[..height])
+    invariant every i in 0..height { is_joined(stack[i], (old stack)[i], other[i].positions) }
+    invariant every i in height..stack.size { stack[i] == (old stack)[i] }
 
     add_positions(edit stack, height, call.positions)
+  }
+
+  prove every j in 0..stack.size {
+    every i in 0..j { stack[i].is_older_than(stack[j]) }
+  } by {
+    joining_keeps_order((old stack)[i], (old stack)[j], other[i], other[j], stack[i], stack[j])
+  }
+}
+
+// How many calls, from the bottom up, were made before `start` on every way through the blocks.
+pub fn count_before(stack: [OpenCall], start: Int) -> Int {
+  proved require is_in_order(stack)
+  claim 0 <= result <= stack.size
+  claim every position: Int {
+    if has_position(stack[..result], position) { position < start }
+  }
+
+  count = stack.partition_point(call => call.positions.all(position => position < start))
+  prove every i in 0..count {
+    every position in stack[i].positions { position < start }
+  } by {
+    prove i == count - 1 or stack[i].is_older_than(stack[count - 1])
+  }
+
+  count
+}
+
+// A call that's written after all of a stack's can go on top of it.
+pub proof fn latest_goes_on_top(stack: [OpenCall], call: OpenCall, position: Int) {
+  require is_in_order(stack), call.positions == [position]
+  require every earlier: Int {
+    if has_position(stack, earlier) { earlier < position }
+  }
+
+  claim is_in_order(stack + [call])
+
+  prove every below in stack { below.is_older_than(call) } by {
+    prove every earlier in below.positions { has_position(stack, earlier) }
+    prove below.positions[0] < position
+    prove call.positions[0] == position
   }
 }
 
 // Puts newer calls on top.
 pub fn append(edit stack: List<OpenCall>, newer: [OpenCall]) {
-  claim stack == old stack + newer and is_sum(stack, old stack, newer)
+  proved require is_in_order(stack) and is_in_order(newer)
+  claim stack == old stack + newer and is_sum(stack, old stack, newer) and is_in_order(stack)
+
+  if stack.last() is some(top) and newer.first() is some(bottom) { check_order(top, bottom) }
+  prove every below in stack {
+    every above in newer { below.is_older_than(above) }
+  } by {
+    order_is_transitive(below, stack[stack.size - 1], newer[0])
+    order_is_transitive(below, newer[0], above)
+  }
 
   stack.extend(newer)
 }
@@ -54,7 +125,7 @@ pub fn interleave(
   kept: [Int],
 ) -> List<OpenCall> {
   require not kept.is_empty()
-  claim is_sum(result, earlier, later)
+  claim is_sum(result, earlier, later) and is_in_order(result)
 
   var stack = List.filled(earlier.size + later.size, OpenCall { positions: [] })
   for height, call in later {
@@ -79,10 +150,64 @@ pub fn interleave(
     }
   }
 
+  check_stack(stack)
   stack
 }
 
+// The order in which a parallel block leaves its calls isn't proved, so it's checked.
+fn check_stack(stack: [OpenCall]) {
+  claim is_in_order(stack)
+
+  for height, call in stack {
+    invariant is_in_order(stack[..height])
+
+    if call.positions.is_empty() { panic("a stack has a gap") }
+    if height > 0 { check_order(stack[height - 1], call) }
+    prove every below in 0..height { stack[below].is_older_than(call) } by {
+      order_is_transitive(stack[below], stack[height - 1], call)
+    }
+  }
+}
+
+fn check_order(below: OpenCall, above: OpenCall) {
+  claim below.is_older_than(above)
+
+  if not (below.positions.min() is some(a)
+      and above.positions.min() is some(b)
+      and a < b
+      and below.positions.max() is some(c)
+      and above.positions.max() is some(d)
+      and c < d) {
+    panic("a call was put on top of a newer one")
+  }
+}
+
+spec fn is_joined(joined: OpenCall, call: OpenCall, positions: [Int]) -> Bool {
+  every position: Int {
+    joined.positions.has(position) == (call.positions.has(position) or positions.has(position))
+  }
+}
+
+proof fn order_is_transitive(a: OpenCall, b: OpenCall, c: OpenCall) {
+  claim if a.is_older_than(b) and b.is_older_than(c) { a.is_older_than(c) }
+}
+
+proof fn joining_keeps_order(
+  a: OpenCall,
+  b: OpenCall,
+  c: OpenCall,
+  d: OpenCall,
+  below: OpenCall,
+  above: OpenCall,
+) {
+  require a.is_older_than(b), c.is_older_than(d)
+  require is_joined(below, a, c.positions), is_joined(above, b, d.positions)
+  claim below.is_older_than(above)
+}
+
 fn add_positions(edit stack: [OpenCall], height: Int, positions: [Int]) {
+  claim is_joined(stack[height], (old stack)[height], positions)
+  claim every i in 0..stack.size { i == height or stack[i] == (old stack)[i] }
   claim every position: Int {
     has_position(stack, position) == (has_position(old stack, position) or positions.has(position))
   }

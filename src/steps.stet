@@ -40,13 +40,24 @@ pub spec fn is_call_at(steps: [Step], position: Int, caller: Text, callee: Text)
 pub spec fn is_paired(steps: [Step]) -> Bool {
   every at, step in steps {
     match step {
-      :reply(message, calls_back) => every distance in calls_back {
-        distance > 0 and is_call_at(steps, at - distance, message.to, message.from)
-      }
-      :give_up(message, calls_back) => every distance in calls_back {
-        distance > 0 and is_call_at(steps, at - distance, message.from, message.to)
-      }
+      :reply(message, calls_back) => leads_to_calls(steps, at, calls_back, message.to, message.from)
+      :give_up(message, calls_back) =>
+        leads_to_calls(steps, at, calls_back, message.from, message.to)
       :call(_, _) | :note(_) | :begin(_, _) | :branch(_, _) | :end(_) => true
     }
+  }
+}
+
+// Whether the step at `at` points back to at least one call from `caller` to `callee`, and nothing
+// else.
+pub spec fn leads_to_calls(
+  steps: [Step],
+  at: Int,
+  calls_back: [Int],
+  caller: Text,
+  callee: Text,
+) -> Bool {
+  not calls_back.is_empty() and every distance in calls_back {
+    distance > 0 and is_call_at(steps, at - distance, caller, callee)
   }
 }

@@ -5,7 +5,7 @@ import ./open_calls { CallKey, OpenCalls }
 import ./outcomes { is_marked, mark_outcomes }
 import ./refusal { Refusal }
 import ./stacks { OpenCall }
-import ./steps { CallsBack, Message, Note, Step, is_call_at, is_paired }
+import ./steps { CallsBack, Message, Note, Step, is_paired, leads_to_calls }
 import ./trace { Entry, TraceError }
 
 // Collects a diagram one step at a time. A step that's refused changes nothing.
@@ -46,7 +46,7 @@ pub fn Writer.call(edit self, from: Str, to: Str, label: Str, id: Str? = none) {
 
   @participants.add(from)
   @participants.add(to)
-  @open.push(CallKey { caller: from, callee: to, id }, OpenCall { positions: [@steps.size] })
+  @open.push(CallKey { caller: from, callee: to, id }, @steps.size)
   @steps.push(:call(Message { from, to, label }, :unanswered))
 }
 
@@ -60,7 +60,7 @@ pub fn Writer.reply(edit self, from: Str, to: Str, label: Str, id: Str? = none) 
     @steps[..@steps.size - 1] == old @steps
       and @steps.last() is some(:reply(message, calls_back))
       and message == Message { from, to, label }
-      and @closed_last(old self, key, calls_back)
+      and @closed_newest(old self, key, calls_back)
   }
 
   calls_back = @close(CallKey { caller: to, callee: from, id })
@@ -77,7 +77,7 @@ pub fn Writer.give_up(edit self, from: Str, to: Str, label: Str, id: Str? = none
     @steps[..@steps.size - 1] == old @steps
       and @steps.last() is some(:give_up(message, calls_back))
       and message == Message { from, to, label }
-      and @closed_last(old self, key, calls_back)
+      and @closed_newest(old self, key, calls_back)
   }
 
   calls_back = @close(CallKey { caller: from, callee: to, id })
@@ -86,9 +86,7 @@ pub fn Writer.give_up(edit self, from: Str, to: Str, label: Str, id: Str? = none
 
 fn Writer.close(edit self, key: CallKey) -> CallsBack fails Refusal {
   claim if succeeds {
-    every distance in result {
-      is_call_at(@steps, @steps.size - distance, key.caller, key.callee)
-    }
+    leads_to_calls(@steps, @steps.size, result, key.caller, key.callee)
   }
 
   call = @open.pop(key) else fail :no_open_call(key)
@@ -102,11 +100,12 @@ spec fn closed_one(before: OpenCalls, after: OpenCalls, key: CallKey) -> Bool {
   }
 }
 
-// Whether the step after those of `before` closed the last open call with this key and no other,
+// Whether the step after those of `before` closed the newest open call with this key and no other,
 // and `calls_back` leads from that step to just that call.
-spec fn Writer.closed_last(self, before: Writer, key: CallKey, calls_back: [Int]) -> Bool {
+spec fn Writer.closed_newest(self, before: Writer, key: CallKey, calls_back: [Int]) -> Bool {
   before.open.stack(key).last() is some(call)
     and before.open.is_one_more(@open, key, call)
+    and (every other in @open.stack(key) { other.is_older_than(call) })
     and calls_back.size == call.positions.size
     and every i, distance in calls_back { before.steps.size - distance == call.positions[i] }
 }
