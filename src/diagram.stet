@@ -1,7 +1,7 @@
 import ./activity { Period }
 import ./drawing
 import ./figures { list_figures }
-import ./loops { Item, expanded }
+import ./loops { Item, expanded, has_whole_loops }
 import ./mermaid
 import ./steps { Step, is_paired }
 
@@ -29,6 +29,7 @@ pub fn Diagram.steps(self) -> List<Step> {
 // Returns the diagram with each back-to-back repeat of an exchange replaced by a counted loop.
 pub fn Diagram.fold_loops(self) -> Diagram {
   claim expanded(result.items) == expanded(@items) and result.participants == @participants
+  claim has_whole_loops(result.items, expanded(@items))
 
   Diagram { participants: @participants, items: loops.fold(@steps()) }
 }

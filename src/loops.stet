@@ -1,7 +1,8 @@
 // Folds repeats into counted loops, and expands them again.
 
-import ./exchanges { longest_repeats }
+import ./exchanges { Repeat, longest_repeats }
 import ./steps { Step }
+import ./wholeness { bounds_closers, check_whole, find_last_closers, is_whole }
 
 pub type Item = step(Step) | repeat(Loop)
 
@@ -19,6 +20,27 @@ pub spec fn expanded(items: [Item]) -> [Step] {
 
 spec fn repeated(steps: [Step], count: Int) -> [Step] {
   if count <= 0 { [] } else { repeated(steps, count - 1) + steps }
+}
+
+// Whether each round of each loop is a whole exchange among `steps`, which start with those that
+// the items stand for. A loop inside another is whole within that one's body.
+pub spec fn has_whole_loops(items: [Item], steps: [Step]) -> Bool {
+  last = items.last() else return true
+  before = items[..items.size - 1]
+  has_whole_loops(before, steps) and match last {
+    :step(_) => true
+    :repeat(repeat) => {
+      body = expanded(repeat.body)
+      has_whole_rounds(steps, expanded(before).size, body.size, repeat.count)
+        and has_whole_loops(repeat.body, body)
+    }
+  }
+}
+
+spec fn has_whole_rounds(steps: [Step], start: Int, size: Int, count: Int) -> Bool {
+  every round in 0..count {
+    is_whole(steps, start + round * size, start + (round + 1) * size)
+  }
 }
 
 pub fn expand(items: [Item]) -> List<Step> {
@@ -45,13 +67,16 @@ pub fn expand(items: [Item]) -> List<Step> {
 // Reads from the top, and at each step takes the longest repeat that starts there.
 pub fn fold(steps: [Step]) -> List<Item> {
   claim expanded(result) == steps
+  claim has_whole_loops(result, steps)
   decreases steps.size
 
   repeats = longest_repeats(steps)
+  last_closers = find_last_closers(steps)
   var items = List<Item>(), at = 0
   while at < steps.size {
     // The items so far stand for exactly the steps that have been read.
     invariant 0 <= at <= steps.size and expanded(items) == steps[..at]
+    invariant has_whole_loops(items, steps)
     decreases steps.size - at
 
     if repeats[at] is some(repeat) {
@@ -60,6 +85,7 @@ pub fn fold(steps: [Step]) -> List<Item> {
 
       // The search isn't proved, so its answer is checked before any step is dropped.
       if not is_repeat_of(stretch, body, repeat.count) { panic("the search found a false repeat") }
+      if not check_rounds(steps, last_closers, at, repeat) { panic("the search split an exchange") }
       items.push(:repeat(Loop { count: repeat.count, body: fold(body) }))
       at += stretch.size
     } else {
@@ -86,4 +112,16 @@ fn is_repeat_of(stretch: [Step], body: [Step], count: Int) -> Bool {
   }
 
   at == stretch.size
+}
+
+fn check_rounds(steps: [Step], last_closers: [Int], start: Int, repeat: Repeat) -> Bool {
+  proved require bounds_closers(last_closers, steps)
+  claim if result { has_whole_rounds(steps, start, repeat.size, repeat.count) }
+
+  for round in 0..repeat.count {
+    end = start + (round + 1) * repeat.size
+    if not check_whole(steps, last_closers, start + round * repeat.size, end) { return false }
+  }
+
+  true
 }

@@ -1,6 +1,7 @@
 import random
 import seqdiagram { Item, Step, Writer }
-import ./scripts { random_diagram }
+import /src/wholeness { check_whole, find_last_closers }
+import ./scripts { nested_diagram, random_diagram }
 
 // Writes a step for each character. A lower-case letter is a call with that letter as its label and
 // id, and the same in upper case is its reply. A digit is a note, and [|] is an alternative.
@@ -144,4 +145,29 @@ test "random diagrams fold as they would by trying everything, and expand to wha
   }
 
   expect with_loops > 200
+}
+
+test "so do repeats of deeply nested blocks" {
+  var rng = random.new(8), with_loops = 0
+  for _ in 0..200 {
+    diagram = nested_diagram(edit rng)
+    short = diagram.fold_loops()
+    expect outline(short.items) == plain_outline(diagram.steps())
+    if short != diagram { with_loops += 1 }
+  }
+
+  expect with_loops > 50
+}
+
+test "the check before folding passes exactly the stretches that are whole" {
+  var rng = random.new(9)
+  for _ in 0..200 {
+    steps = random_diagram(edit rng).steps()
+    last_closers = find_last_closers(steps)
+    for start in 0..steps.size {
+      for end in start..=steps.size {
+        expect check_whole(steps, last_closers, start, end) == is_whole(steps, start, end)
+      }
+    }
+  }
 }

@@ -146,3 +146,19 @@ pub fn random_writer(edit rng: Rng) -> Writer {
 }
 
 pub fn random_diagram(edit rng: Rng) -> Diagram { random_writer(edit rng).finish() }
+
+// Some nested actions, up to three times in a row.
+pub fn nested_diagram(edit rng: Rng) -> Diagram {
+  var writer = Writer.new()
+  actions = nested_actions(edit rng)
+  for _ in 0..rng.between(1, 3) {
+    for action in actions { _ = perform(edit writer, action) }
+
+    // The actions' blocks only end if they start with no open call.
+    for route in routes {
+      while perform(edit writer, :give_up(route)) {}
+    }
+  }
+
+  writer.finish()
+}
