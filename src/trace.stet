@@ -2,6 +2,7 @@
 
 import json { Json }
 import ./refusal { Refusal }
+import ./steps { Message, Step }
 
 pub type EntryKind = call | reply | give_up
 
@@ -38,4 +39,24 @@ pub fn parse_entry(line: Str) -> Entry fails json.Error {
       fields.at("id").opt_text()
     },
   }
+}
+
+// Whether a step is of the entry's kind, and has its message.
+pub spec fn is_step_of(step: Step, entry: Entry) -> Bool {
+  expected = Message { from: entry.from, to: entry.to, label: entry.label }
+  match entry.kind {
+    :call => step is :call(message, _) and message == expected
+    :reply => step is :reply(message, _) and message == expected
+    :give_up => step is :give_up(message, _) and message == expected
+  }
+}
+
+// Whether `after` has the steps of `before`, and then one for each line that isn't blank, in order.
+pub spec fn adds_lines(before: [Step], after: [Step], lines: [Str]) -> Bool {
+  line = lines.last() else return after == before
+  if line.is_blank() { return adds_lines(before, after, lines[..lines.size - 1]) }
+  after.last() is some(step)
+    and parse_entry(line) returns entry
+    and is_step_of(step, entry)
+    and adds_lines(before, after[..after.size - 1], lines[..lines.size - 1])
 }

@@ -6,7 +6,7 @@ import ./outcomes { is_marked, mark_outcomes }
 import ./refusal { Refusal }
 import ./stacks { OpenCall }
 import ./steps { CallsBack, Message, Note, Step, is_paired, leads_to_calls }
-import ./trace { Entry, TraceError }
+import ./trace { Entry, TraceError, adds_lines, is_step_of }
 
 // Collects a diagram one step at a time. A step that's refused changes nothing.
 pub type Writer {
@@ -131,7 +131,15 @@ pub fn Writer.note_across(edit self, first: Str, last: Str, text: Str) {
 // {"kind": "call", "from": "web", "to": "shop", "label": "GET /cart", "id": 7}. It stops at the
 // first line that's malformed or refused, and the lines before that one stay added.
 pub fn Writer.add_trace(edit self, lines: Str) fails TraceError {
+  claim if succeeds { adds_lines(old @steps, @steps, lines.lines()) }
+  claim if fails TraceError(error) {
+    1 <= error.line_number <= lines.lines().size
+      and adds_lines(old @steps, @steps, lines.lines()[..error.line_number - 1])
+  }
+
   for index, line in lines.lines() {
+    invariant adds_lines(old @steps, @steps, lines.lines()[..index])
+
     if line.is_blank() { continue }
     entry = trace.parse_entry(line) catch e {
       fail TraceError { line_number: index + 1, problem: :malformed("{e}") }
@@ -144,6 +152,25 @@ pub fn Writer.add_trace(edit self, lines: Str) fails TraceError {
 }
 
 fn Writer.add_entry(edit self, entry: Entry) fails Refusal {
+  spec key = if entry.kind == :reply {
+    CallKey { caller: entry.to, callee: entry.from, id: entry.id }
+  } else {
+    CallKey { caller: entry.from, callee: entry.to, id: entry.id }
+  }
+
+  claim fails == (entry.kind != :call and (old @open).count(key) == 0)
+  claim if fails { identical(self, old self) }
+  claim if succeeds {
+    @steps[..@steps.size - 1] == old @steps
+      and @steps.last() is some(step)
+      and is_step_of(step, entry)
+      and if step is :reply(_, calls_back) | :give_up(_, calls_back) {
+        @closed_newest(old self, key, calls_back)
+      } else {
+        @open.is_one_more(old @open, key, OpenCall { positions: [old @steps.size] })
+      }
+  }
+
   match entry.kind {
     :call => @call(entry.from, entry.to, entry.label, entry.id)
     :reply => @reply(entry.from, entry.to, entry.label, entry.id)

@@ -1,5 +1,7 @@
+import random
 import seqdiagram { TraceError, Writer }
 import ./helpers { outcomes }
+import ./scripts { perform, random_actions }
 
 test "a trace gives the same diagram as its messages do by hand" {
   var recorded = Writer.new()
@@ -52,4 +54,34 @@ test "a bad line is reported by its number, and only the lines before it are add
   writer.add_trace("{call}\n\n{line}\n{call}") catch e { message = "{e}" }
   expect message == "line 3: {reason}"
   expect writer.finish().steps().size == 1
+}
+
+fn trace_line(kind: Str, from: Str, to: Str, label: Str, id: Text?) -> Text {
+  fields = "\"kind\": \"{kind}\", \"from\": \"{from}\", \"to\": \"{to}\", \"label\": \"{label}\""
+  "\{{fields}, \"id\": {id else "null"}}\n"
+}
+
+test "a trace is read up to the first message that would be refused by hand" {
+  var rng = random.new(10)
+  for _ in 0..500 {
+    var by_hand = Writer.new(), lines = List<Text>(), refused_at: Int? = none
+    for action in random_actions(edit rng, 40) {
+      lines.push(match action {
+        :call(route) => trace_line("call", route.caller, route.callee, "ask", route.id)
+        :reply(route) => trace_line("reply", route.callee, route.caller, "tell", route.id)
+        :give_up(route) => trace_line("give_up", route.caller, route.callee, "late", route.id)
+        :note(_) | :begin(_) | :branch | :end => continue
+      })
+
+      if refused_at is not none or perform(edit by_hand, action) { continue }
+
+      // Most refused messages become blank lines, so that some traces are read to their end.
+      if rng.below(8) == 0 { refused_at = lines.size } else { lines[lines.size - 1] = " \n" }
+    }
+
+    var recorded = Writer.new(), failed_at: Int? = none
+    recorded.add_trace(lines.join("")) catch e { failed_at = e.line_number }
+    expect failed_at == refused_at
+    expect recorded.finish() == by_hand.finish()
+  }
 }
