@@ -45,6 +45,18 @@ pub spec fn OpenBlock.accepts(self, open: OpenCalls) -> Bool {
   }
 }
 
+// Whether `after` has just the calls that the current branch or another leaves open. An optional
+// block's other branch is empty, and a parallel block's branches all happen, so their calls add up.
+pub spec fn OpenBlock.leaves_open(self, current: OpenCalls, after: OpenCalls) -> Bool {
+  match self {
+    :alternative(_, none) => identical(after, current)
+    :optional(others) | :alternative(_, some(others)) =>
+      after.is_union(current, others) and after.agrees_with(current)
+    :parallel(_, others) => after.is_union(current, others)
+      and every key: CallKey { after.count(key) == current.count(key) + others.count(key) }
+  }
+}
+
 // Ends the current branch, and sets `open` to what the next one starts from.
 pub fn OpenBlock.next_branch(edit self, edit open: OpenCalls) fails Refusal {
   claim succeeds == (old self is not :optional(_) and (old self).accepts(old open))
@@ -62,6 +74,12 @@ pub fn OpenBlock.next_branch(edit self, edit open: OpenCalls) fails Refusal {
       and self is :alternative(kept, some(left))
       and identical(kept, on_entry)
       and left.agrees_with(old open)
+      and (old self).leaves_open(old open, left)
+  }
+
+  // The next branch of a parallel block can only answer calls from before the block.
+  claim if old self is :parallel(start, _) {
+    self is :parallel(kept, _) and kept == start and open.are_before(start)
   }
 
   match edit self {
@@ -80,14 +98,7 @@ pub fn OpenBlock.end(self, edit open: OpenCalls) fails Refusal {
   claim if fails { identical(open, old open) }
   claim if self is not :parallel(_, _) { open.agrees_with(old open) }
 
-  // The calls that are open after the block are those that any of its branches left open.
-  claim if succeeds {
-    match self {
-      :optional(others) | :parallel(_, others) | :alternative(_, some(others)) =>
-        open.is_union(old open, others)
-      :alternative(_, none) => identical(open, old open)
-    }
-  }
+  claim if succeeds { @leaves_open(old open, open) }
 
   match self {
     :optional(on_entry) => merge(edit open, on_entry)

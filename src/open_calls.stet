@@ -1,7 +1,7 @@
 // The calls that are waiting for a reply.
 
 import ./stacks { OpenCall, has_position, is_in_order }
-import ./steps { Step, is_call_at }
+import ./steps { Step, is_call_at, was_called }
 import ./tallies { Tallies }
 
 // A reply can only answer a call that has the same key.
@@ -33,6 +33,13 @@ pub spec fn OpenCalls.holds(self, key: CallKey, position: Int) -> Bool {
 pub spec fn OpenCalls.are_among(self, steps: [Step]) -> Bool {
   every key: CallKey, position: Int {
     if @holds(key, position) { is_call_at(steps, position, key.caller, key.callee) }
+  }
+}
+
+// Whether all of these were made before the step at `start`.
+pub spec fn OpenCalls.are_before(self, start: Int) -> Bool {
+  every key: CallKey, position: Int {
+    if @holds(key, position) { position < start }
   }
 }
 
@@ -117,6 +124,17 @@ pub spec fn OpenCalls.keeps_active(self, name: Text) -> Bool {
   any key: CallKey { key.callee == name and @count(key) > 0 }
 }
 
+pub proof fn callee_was_called(calls: OpenCalls, steps: [Step], name: Text) {
+  require calls.are_among(steps)
+  claim if calls.keeps_active(name) { was_called(steps, name) }
+
+  prove every key: CallKey {
+    if calls.count(key) > 0 { was_called(steps, key.callee) }
+  } by {
+    prove calls.holds(key, calls.stack(key)[0].positions[0])
+  }
+}
+
 // Whether the same participants are active in both, for the same calls.
 pub spec fn OpenCalls.agrees_with(self, other: OpenCalls) -> Bool {
   every key: CallKey { @count(key) == other.count(key) }
@@ -166,9 +184,7 @@ pub fn OpenCalls.end_parallel_branch(edit self, start: Int, edit set_aside: Open
   }
 
   // The next branch can't answer a call that was made in the block.
-  claim every key: CallKey, position: Int {
-    if @holds(key, position) { position < start }
-  }
+  claim @are_before(start)
 
   branch = replace(edit @tallies, Tallies.new()) else panic("a parallel block has tallies")
   if edit set_aside.tallies is some(outer) {
@@ -232,9 +248,7 @@ fn OpenCalls.take_since(edit self, start: Int) -> OpenCalls {
     }
   }
 
-  claim every key: CallKey, position: Int {
-    if @holds(key, position) { position < start }
-  }
+  claim @are_before(start)
 
   var taken = OpenCalls {}
   for key, edit stack in @stacks {

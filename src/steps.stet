@@ -35,6 +35,10 @@ pub spec fn is_call_at(steps: [Step], position: Int, caller: Text, callee: Text)
     and message.to == callee
 }
 
+pub spec fn was_called(steps: [Step], name: Text) -> Bool {
+  any step in steps { step is :call(message, _) and message.to == name }
+}
+
 // Whether each reply points back to calls that went the other way, and each give-up to its
 // sender's.
 pub spec fn is_paired(steps: [Step]) -> Bool {

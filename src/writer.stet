@@ -1,11 +1,11 @@
 import ./blocks { OpenBlock }
 import ./diagram { Diagram }
 import ./loops { expanded }
-import ./open_calls { CallKey, OpenCalls }
+import ./open_calls { CallKey, OpenCalls, callee_was_called }
 import ./outcomes { is_marked, mark_outcomes }
 import ./refusal { Refusal }
 import ./stacks { OpenCall }
-import ./steps { CallsBack, Message, Note, Step, is_paired, leads_to_calls }
+import ./steps { CallsBack, Message, Note, Step, is_paired, leads_to_calls, was_called }
 import ./trace { Entry, TraceError, adds_lines, is_step_of }
 
 // Collects a diagram one step at a time. A step that's refused changes nothing.
@@ -21,6 +21,11 @@ pub type Writer {
   claim is_paired(@steps)
   claim @open.are_among(@steps) and every block in @blocks { block.has_calls_among(@steps) }
 
+  // Whoever is called has a lifeline.
+  claim every step in @steps {
+    if step is :call(message, _) { @participants.has(message.to) }
+  }
+
   // What a branch will be held to doesn't change while the branch is written.
   claim every pub method except [begin_optional, begin_alternative, begin_parallel, branch, end] {
     identical(@blocks, old @blocks)
@@ -28,6 +33,9 @@ pub type Writer {
 
 // Participants stand from left to right in the order of their first mention, starting with these.
 pub fn Writer.new(participants: [Str] = []) -> Writer {
+  claim result.steps.is_empty() and result.blocks.is_empty()
+  claim every key: CallKey { result.open.count(key) == 0 }
+
   var writer = Writer {}
   for name in participants { writer.participants.add(name) }
   writer
@@ -201,6 +209,9 @@ pub fn Writer.begin_alternative(edit self, condition: Str) {
 pub fn Writer.begin_parallel(edit self, label: Str) {
   claim @steps == old @steps + [:begin(:parallel, label)]
   claim identical(@blocks[..@blocks.size - 1], old @blocks) and @open.has_same_calls(old @open)
+  claim @blocks.last() is some(:parallel(start, set_aside))
+    and start == old @steps.size
+    and every key: CallKey { set_aside.count(key) == 0 }
 
   set_aside = @open.begin_parallel()
   @begin(:parallel(@steps.size, set_aside), label)
@@ -228,8 +239,15 @@ pub fn Writer.branch(edit self, label: Str) fails Refusal {
   // The next branch of an alternative starts afresh, and will be held to what this one left.
   claim if succeeds and (old @blocks).last() is some(:alternative(on_entry, _)) {
     identical(@open, on_entry)
-      and @blocks.last() is some(:alternative(_, some(left)))
+      and @blocks.last() is some(:alternative(kept, some(left)))
+      and identical(kept, on_entry)
       and left.agrees_with(old @open)
+      and (old @blocks)[@blocks.size - 1].leaves_open(old @open, left)
+  }
+
+  // The next branch of a parallel block can only answer calls from before the block.
+  claim if (old @blocks).last() is some(:parallel(start, _)) {
+    @blocks.last() is some(:parallel(kept, _)) and kept == start and @open.are_before(start)
   }
 
   edit block = @blocks.last() else fail :no_open_block
@@ -243,7 +261,7 @@ pub fn Writer.end(edit self) fails Refusal {
   claim succeeds == (old self).may_end_branch()
   claim if succeeds { identical(@blocks, (old @blocks)[..old @blocks.size - 1]) }
   claim if succeeds and (old @blocks).last() is some(block) {
-    @steps == old @steps + [:end(block.kind())]
+    @steps == old @steps + [:end(block.kind())] and block.leaves_open(old @open, @open)
   }
 
   // Whoever is active after an alternative was active at the end of its earlier branches, too.
@@ -263,12 +281,34 @@ spec fn Writer.may_end_branch(self) -> Bool {
 
 // The participants that are working on a call now, from left to right.
 pub fn Writer.active(self) -> List<Text> {
+  claim every name: Text { result.has(name) == is_active(@open, @blocks, name) }
+
   var callees = @open.callees()
-  for block in @blocks {
+  for at, block in @blocks {
+    invariant every name: Text { callees.has(name) == is_active(@open, @blocks[..at], name) }
+
     if block is :parallel(_, set_aside) { callees.add_all(set_aside.callees()) }
   }
 
+  prove every name: Text {
+    if is_active(@open, @blocks, name) { @participants.has(name) }
+  } by {
+    callee_was_called(@open, @steps, name)
+    prove every block in @blocks {
+      if block is :parallel(_, calls) and calls.keeps_active(name) { was_called(@steps, name) }
+    } by {
+      if block is :parallel(_, calls) { callee_was_called(calls, @steps, name) }
+    }
+  }
+
   @participants.keys().filter(name => callees.has(name))
+}
+
+// Whether a participant has an open call, in this branch or in a parallel one above it.
+spec fn is_active(open: OpenCalls, blocks: [OpenBlock], name: Text) -> Bool {
+  open.keeps_active(name) or any block in blocks {
+    block is :parallel(_, set_aside) and set_aside.keeps_active(name)
+  }
 }
 
 // Returns the diagram, in which each call says whether it was answered.
