@@ -1,0 +1,147 @@
+// Reads both outputs as a person would, and expands their loops. That has to give the original
+// steps, with their marks. Each step is written as a line such as "A->>B: ask".
+
+import random
+import seqdiagram { Diagram, Step, Writer }
+import ./scripts { nested_diagram, random_diagram }
+
+fn line_of(step: Step) -> Text {
+  match step {
+    :call(message, :answered) => "{message.from}->>{message.to}: {message.label}"
+    :call(message, :unanswered) => "{message.from}-x{message.to}: {message.label} (unanswered)"
+    :call(message, :maybe_unanswered) =>
+      "{message.from}->>{message.to}: {message.label} (may go unanswered)"
+    :reply(message, _) => "{message.from}-->>{message.to}: {message.label}"
+    :give_up(message, _) => "{message.to}--x{message.from}: {message.label} (no reply)"
+    :note(note) => "Note over {note.first}: {note.text}"
+    :begin(:optional, label) => "opt {label}"
+    :begin(:alternative, label) => "alt {label}"
+    :begin(:parallel, label) => "par {label}"
+    :branch(:parallel, label) => "and {label}"
+    :branch(_, label) => "else {label}"
+    :end(_) => "end"
+  }
+}
+
+// `start` is where a loop's body starts among the expanded lines. A block has no count.
+data Frame { start: Int, count: Int? }
+
+fn expand_loops(lines: [Text]) -> List<Text> {
+  var expanded = List<Text>(), frames = List<Frame>()
+  for line in lines {
+    match line.words().list() {
+      ["loop", count, "times"] => {
+        frames.push(Frame { start: expanded.size, count: count.to_int() else panic("no count") })
+        continue
+      }
+      ["opt" | "alt" | "par", ..] => frames.push(Frame { start: expanded.size, count: none })
+      ["end"] => {
+        frame = frames.pop() else panic("there is nothing to end")
+        if frame.count is some(count) {
+          body = expanded.split_off(frame.start)
+          for _ in 0..count { expanded.extend(body) }
+          continue
+        }
+      }
+      else => {}
+    }
+
+    expanded.push(line)
+  }
+
+  expanded
+}
+
+fn read_description(description: Str) -> List<Text> {
+  var names = Map<Text, Text>(), lines = List<Text>()
+  for line in description.lines() {
+    match line.words().list() {
+      ["participant", id, "as", name] => names[id] = name
+      ["sequenceDiagram"] | ["activate" | "deactivate", _] => {}
+      else => {
+        var named: Text = line.trim()
+        for id, name in names { named = named.replace(id, name) }
+        lines.push(named)
+      }
+    }
+  }
+
+  lines
+}
+
+// The names have to be single capitals, and the labels those that the scripts use.
+fn read_drawing(drawing: Str) -> List<Text> {
+  rows = drawing.lines()
+  if rows.is_empty() { return [] }
+  var lines = List<Text>()
+  for at, row in rows {
+    text = row.trim_chars(ascii_set(" :|#"))
+    if text.starts_with("+= ") or text.starts_with("+. ") {
+      lines.push(text[3..].cut(']').0.replace("[", ""))
+    } else if text.starts_with("+=") {
+      lines.push("end")
+    } else if text == "hm" {
+      column = row.find_bytes(text) else panic("just seen")
+      lines.push("Note over {name_near(rows[1], column)}: {text}")
+    } else if text.words().first() is some("ask" | "tell" | "late") {
+      lines.push("{read_arrow(rows[1], rows[at + 1], rows[at + 2])}: {text}")
+    }
+  }
+
+  lines
+}
+
+// An arrow from a participant to itself turns at a dot, and has its head on the row below.
+fn read_arrow(names: Str, row: Str, below: Str) -> Text {
+  is_to_self = row.has('.')
+  headed = if is_to_self { below } else { row }
+  drawn = headed.trim_chars(ascii_set(" :|#"))
+  left = headed.find_bytes(drawn) else panic("just seen")
+  right = if is_to_self { left } else { left + drawn.size - 1 }
+  (from, to) = if drawn[0] is '<' | 'x' { (right, left) } else { (left, right) }
+  shaft = if drawn.has(' ') { "--" } else { "-" }
+  head = if headed[to] == 'x' { "x" } else if headed[to] is '<' | '>' { ">>" } else { "?" }
+  "{name_near(names, from)}{shaft}{head}{name_near(names, to)}"
+}
+
+// The name whose lifeline is at most two columns away, since a dashed line may end in a gap.
+fn name_near(names: Str, column: Int) -> Text {
+  names[column - 2..].first_bytes(5).trim_chars(ascii_set(" |"))
+}
+
+fn expect_to_read_back(diagram: Diagram) {
+  expected = diagram.steps().map(line_of)
+  folded = diagram.fold_loops()
+  expect expand_loops(read_description(folded.to_mermaid())) == expected
+  expect expand_loops(read_drawing(folded.to_drawing())) == expected
+}
+
+test "both outputs show every step and mark, once their loops are expanded" {
+  var rng = random.new(11)
+  for _ in 0..500 { expect_to_read_back(random_diagram(edit rng)) }
+  for _ in 0..100 { expect_to_read_back(nested_diagram(edit rng)) }
+}
+
+test "so they do when a loop with a large count is inside another" {
+  var writer = Writer.new()
+  for _ in 0..12 {
+    writer.note("A", "hm")
+    for _ in 0..300 { writer.call("A", "B", "ask") }
+  }
+
+  expect_to_read_back(writer.finish())
+}
+
+test "a message with no label still shows its mark" {
+  var writer = Writer.new()
+  writer.call("A", "B", "")
+  writer.begin_alternative("")
+  writer.reply("B", "A", "")
+  writer.branch("")
+  writer.give_up("A", "B", "")
+  writer.end()
+  writer.call("A", "B", "")
+  diagram = writer.finish()
+  mark = each("(may go unanswered)", "(no reply)", "(unanswered)")
+  expect diagram.to_mermaid().count(mark) == 1 and diagram.to_drawing().count(mark) == 1
+}
