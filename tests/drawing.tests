@@ -1,7 +1,7 @@
 import random
 import seqdiagram { Writer }
 import unicode
-import ./helpers { diagram_with_text, sample }
+import ./helpers { diagram_with_text, sample, text_places }
 import ./scripts { random_diagram, random_writer }
 
 test "every kind of step is drawn" {
@@ -75,8 +75,8 @@ test "wide characters take two columns, and control characters are spelled out" 
 }
 
 // Inside a frame, each row has to end exactly at the frame's right side.
-fn stays_in_line(text: Str) -> Bool {
-  drawing = diagram_with_text(text).to_drawing()
+fn stays_in_line(text: Str, only_at: Int? = none) -> Bool {
+  drawing = diagram_with_text(text, only_at).to_drawing()
   rows = drawing.lines()
   framed = rows[3..rows.size - 3]
   width = unicode.display_width(framed[0])
@@ -86,6 +86,15 @@ fn stays_in_line(text: Str) -> Bool {
 }
 
 test "no text pushes the drawing out of line" (text: Text) { expect stays_in_line(text) }
+
+// Where the same text is everywhere, the room that one place makes for it would cover for another.
+test "nor does a long text in just one place, which is shown whole" {
+  place = each(0..text_places)
+  for width in 1..80 {
+    text = "w".repeat(width)
+    expect stays_in_line(text, place) and diagram_with_text(text, place).to_drawing().contains(text)
+  }
+}
 
 test "nor does any text of three awkward pieces" {
   visible: List<Text> = ["a", "語", "👩", "🇫", "❤", `\u{1b}`]

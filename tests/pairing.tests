@@ -78,3 +78,10 @@ test "participants stand in the order of their first mention" {
 
 expect "{Refusal.no_open_call(CallKey { caller: "A", callee: "B", id: "7" })}"
   == "there is no open call from A to B with the id 7"
+
+expect "{Refusal.branches_differ(CallKey { caller: "A", callee: "B", id: none })}"
+  == "a call from A to B is left open in one branch and not in another"
+
+expect "{Refusal.no_open_block}" == "there is no open block"
+expect "{Refusal.branch_in_optional}" == "an optional block has only one branch"
+expect "{Refusal.unclosed_block}" == "a block was begun and not ended"

@@ -1,3 +1,4 @@
+import json
 import random
 import seqdiagram { TraceError, Writer }
 import ./helpers { outcomes }
@@ -84,4 +85,27 @@ test "a trace is read up to the first message that would be refused by hand" {
     expect failed_at == refused_at
     expect recorded.finish() == by_hand.finish()
   }
+}
+
+test "a trace keeps its names, labels and ids exactly" (
+  from: Text,
+  to: Text,
+  label: Text,
+  id: Text,
+) {
+  fields = [
+    ("kind", "call"),
+    ("from", from[..]),
+    ("to", to[..]),
+    ("label", label[..]),
+    ("id", id[..]),
+  ]
+  var recorded = Writer.new(), by_hand = Writer.new()
+  recorded.add_trace(
+    "\{{fields.map(((name, value)) => "\"{name}\": {json.encode(value)}").join(", ")}}"
+  )
+  by_hand.call(from, to, label, id)
+  recorded.reply(to, from, "", id)
+  by_hand.reply(to, from, "", id)
+  expect recorded.finish() == by_hand.finish()
 }
