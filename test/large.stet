@@ -60,6 +60,51 @@ fn blocks_among_open_calls(count: Int) -> Diagram {
   writer.finish()
 }
 
+fn trace_in_parallel_branch(exchanges: Int) -> Diagram {
+  var writer = Writer.new()
+  writer.begin_parallel("recorded")
+  writer.add_trace(record_trace(List.filled(exchanges, 0)))
+  writer.end()
+  writer.finish()
+}
+
+// Each branch leaves a call open, and the last one may replace a call from before the block.
+fn wide_parallel_block(branches: Int) -> Diagram {
+  var writer = Writer.new()
+  writer.call("A", "B", "before")
+  writer.begin_parallel("worker")
+  for _ in 0..branches {
+    writer.call("A", "B", "fetch")
+    writer.branch("worker")
+  }
+
+  writer.begin_optional("busy")
+  writer.reply("B", "A", "later")
+  writer.call("A", "B", "again")
+  writer.end()
+  writer.end()
+  for _ in 0..=branches { writer.reply("B", "A", "done") }
+  writer.finish()
+}
+
+// Every branch may replace a call from before the block, so every reply has many possible calls.
+fn retries_in_every_branch(branches: Int) -> Diagram {
+  var writer = Writer.new()
+  for _ in 0..branches { writer.call("A", "B", "before") }
+  writer.begin_parallel("worker")
+  for _ in 0..branches {
+    writer.begin_optional("busy")
+    writer.reply("B", "A", "later")
+    writer.call("A", "B", "again")
+    writer.end()
+    writer.branch("worker")
+  }
+
+  writer.end()
+  for _ in 0..branches { writer.reply("B", "A", "done") }
+  writer.finish()
+}
+
 fn run<E>(name: Str, expected_items: Int?, make: fn() -> Diagram fails E) {
   start = Clock.monotonic()
   diagram = make()
@@ -84,4 +129,7 @@ fn main() {
   run("deep blocks", 2000, () => deep_blocks(1000))
   run("many participants", 1000, () => many_participants(1000))
   run("blocks among open calls", 1, () => blocks_among_open_calls(5000))
+  run("trace in a parallel branch", 3, () => trace_in_parallel_branch(exchanges))
+  run("wide parallel block", none, () => wide_parallel_block(100_000))
+  run("retries in every branch", none, () => retries_in_every_branch(500))
 }
