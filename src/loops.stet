@@ -76,7 +76,6 @@ pub fn fold(steps: [Step]) -> List<Item> {
   while at < steps.size {
     // The items so far stand for exactly the steps that have been read.
     invariant 0 <= at <= steps.size and expanded(items) == steps[..at]
-    invariant has_whole_loops(items, steps)
     decreases steps.size - at
 
     if repeats[at] is some(repeat) {

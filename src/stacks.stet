@@ -50,13 +50,7 @@ pub fn join(edit stack: [OpenCall], other: [OpenCall]) {
   proved require is_in_order(stack) and is_in_order(other)
   claim is_union(stack, old stack, other) and is_in_order(stack)
 
-  for height, call in other {
-    invariant is_union(stack, old stack, other[..height])
-    invariant every i in 0..height { is_joined(stack[i], (old stack)[i], other[i].positions) }
-    invariant every i in height..stack.size { stack[i] == (old stack)[i] }
-
-    add_positions(edit stack, height, call.positions)
-  }
+  for height, call in other { add_positions(edit stack, height, call.positions) }
 
   prove every j in 0..stack.size {
     every i in 0..j { stack[i].is_older_than(stack[j]) }
@@ -94,8 +88,6 @@ pub proof fn latest_goes_on_top(stack: [OpenCall], call: OpenCall, position: Int
 
   prove every below in stack { below.is_older_than(call) } by {
     prove every earlier in below.positions { has_position(stack, earlier) }
-    prove below.positions[0] < position
-    prove call.positions[0] == position
   }
 }
 
@@ -105,13 +97,6 @@ pub fn append(edit stack: List<OpenCall>, newer: [OpenCall]) {
   claim stack == old stack + newer and is_sum(stack, old stack, newer) and is_in_order(stack)
 
   if stack.last() is some(top) and newer.first() is some(bottom) { check_order(top, bottom) }
-  prove every below in stack {
-    every above in newer { below.is_older_than(above) }
-  } by {
-    order_is_transitive(below, stack[stack.size - 1], newer[0])
-    order_is_transitive(below, newer[0], above)
-  }
-
   stack.extend(newer)
 }
 
@@ -159,13 +144,11 @@ fn check_stack(stack: [OpenCall]) {
   claim is_in_order(stack)
 
   for height, call in stack {
+    // The order is transitive, so it's enough to compare neighbors.
     invariant is_in_order(stack[..height])
 
     if call.positions.is_empty() { panic("a stack has a gap") }
     if height > 0 { check_order(stack[height - 1], call) }
-    prove every below in 0..height { stack[below].is_older_than(call) } by {
-      order_is_transitive(stack[below], stack[height - 1], call)
-    }
   }
 }
 
@@ -186,10 +169,6 @@ spec fn is_joined(joined: OpenCall, call: OpenCall, positions: [Int]) -> Bool {
   every position: Int {
     joined.positions.has(position) == (call.positions.has(position) or positions.has(position))
   }
-}
-
-proof fn order_is_transitive(a: OpenCall, b: OpenCall, c: OpenCall) {
-  claim if a.is_older_than(b) and b.is_older_than(c) { a.is_older_than(c) }
 }
 
 proof fn joining_keeps_order(

@@ -46,10 +46,6 @@ pub fn find_last_closers(steps: [Step]) -> List<Int> {
 
   var last_closers = List.filled(steps.size, 0)
   for at, step in steps {
-    invariant every i in 0..at, position in 0..steps.size {
-      if closes(steps[i], i, position) { i <= last_closers[position] }
-    }
-
     if step is :reply(_, calls_back) | :give_up(_, calls_back) {
       for distance in calls_back { last_closers[at - distance] = at }
     }

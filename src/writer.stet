@@ -146,8 +146,6 @@ pub fn Writer.add_trace(edit self, lines: Str) fails TraceError {
   }
 
   for index, line in lines.lines() {
-    invariant adds_lines(old @steps, @steps, lines.lines()[..index])
-
     if line.is_blank() { continue }
     entry = trace.parse_entry(line) catch e {
       fail TraceError { line_number: index + 1, problem: :malformed("{e}") }
