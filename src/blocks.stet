@@ -78,8 +78,11 @@ pub fn OpenBlock.next_branch(edit self, edit open: OpenCalls) fails Refusal {
   }
 
   // The next branch of a parallel block can only answer calls from before the block.
-  claim if old self is :parallel(start, _) {
-    self is :parallel(kept, _) and kept == start and open.are_before(start)
+  claim if old self is :parallel(start, earlier) {
+    self is :parallel(kept, set_aside)
+      and kept == start
+      and open.are_before(start)
+      and open.has_moved_calls(set_aside, old open, earlier)
   }
 
   match edit self {

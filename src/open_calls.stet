@@ -174,14 +174,7 @@ pub fn OpenCalls.begin_parallel(edit self) -> OpenCalls {
 
 // Ends a branch of the parallel block that began at `start`, and sets aside the calls that it made.
 pub fn OpenCalls.end_parallel_branch(edit self, start: Int, edit set_aside: OpenCalls) {
-  claim every key: CallKey {
-    @count(key) + set_aside.count(key) == (old self).count(key) + (old set_aside).count(key)
-  }
-
-  claim every key: CallKey, position: Int {
-    (@holds(key, position) or set_aside.holds(key, position))
-      == ((old self).holds(key, position) or (old set_aside).holds(key, position))
-  }
+  claim @has_moved_calls(set_aside, old self, old set_aside)
 
   // The next branch can't answer a call that was made in the block.
   claim @are_before(start)
@@ -209,6 +202,22 @@ pub fn OpenCalls.end_parallel_branch(edit self, start: Int, edit set_aside: Open
       most = closed[closed.size - 1]
       earlier = stacks.interleave(earlier, stack, start, closed.map(count => most - count))
     }
+  }
+}
+
+// Whether these and `set_aside` together have the same calls as the two had before.
+pub spec fn OpenCalls.has_moved_calls(
+  self,
+  set_aside: OpenCalls,
+  before: OpenCalls,
+  aside_before: OpenCalls,
+) -> Bool {
+  every key: CallKey {
+    @count(key) + set_aside.count(key) == before.count(key) + aside_before.count(key)
+      and every position: Int {
+        (@holds(key, position) or set_aside.holds(key, position))
+          == (before.holds(key, position) or aside_before.holds(key, position))
+      }
   }
 }
 
@@ -249,6 +258,9 @@ fn OpenCalls.take_since(edit self, start: Int) -> OpenCalls {
   }
 
   claim @are_before(start)
+  claim every key: CallKey {
+    every call in result.stack(key) { call.may_be_since(start) }
+  }
 
   var taken = OpenCalls {}
   for key, edit stack in @stacks {

@@ -17,6 +17,11 @@ pub spec fn OpenCall.is_older_than(self, other: OpenCall) -> Bool {
     }
 }
 
+// Whether, on some way through the blocks, this call was made at `start` or later.
+pub spec fn OpenCall.may_be_since(self, start: Int) -> Bool {
+  any position in @positions { position >= start }
+}
+
 pub spec fn is_in_order(stack: [OpenCall]) -> Bool {
   every height, call in stack {
     not call.positions.is_empty() and every below in 0..height { stack[below].is_older_than(call) }
@@ -67,11 +72,17 @@ pub fn count_before(stack: [OpenCall], start: Int) -> Int {
     if has_position(stack[..result], position) { position < start }
   }
 
+  claim every call in stack[result..] { call.may_be_since(start) }
+
   count = stack.partition_point(call => call.positions.all(position => position < start))
   prove every i in 0..count {
     every position in stack[i].positions { position < start }
   } by {
     prove i == count - 1 or stack[i].is_older_than(stack[count - 1])
+  }
+
+  prove every i in count..stack.size { stack[i].may_be_since(start) } by {
+    prove i == count or stack[count].is_older_than(stack[i])
   }
 
   count

@@ -244,8 +244,11 @@ pub fn Writer.branch(edit self, label: Str) fails Refusal {
   }
 
   // The next branch of a parallel block can only answer calls from before the block.
-  claim if (old @blocks).last() is some(:parallel(start, _)) {
-    @blocks.last() is some(:parallel(kept, _)) and kept == start and @open.are_before(start)
+  claim if (old @blocks).last() is some(:parallel(start, earlier)) {
+    @blocks.last() is some(:parallel(kept, set_aside))
+      and kept == start
+      and @open.are_before(start)
+      and @open.has_moved_calls(set_aside, old @open, earlier)
   }
 
   edit block = @blocks.last() else fail :no_open_block
