@@ -87,23 +87,47 @@ reply in only some branches is marked `(may go unanswered)`.
 
 Reading, folding and writing out 500,000 messages takes under two seconds, in about 300 MB. Each
 branch of a block also takes time for each call that's open at it, so 5,000 blocks among thousands of
-open calls take about four seconds. `give_up` closes a call that will never be answered.
+open calls take about four seconds. `give_up` closes a call that will never be answered. If many
+branches of one parallel block may each answer and repeat the same call, with no ids, the time grows
+with the cube of their number: 500 take about a third of a second.
 
 ## What's proved
-- Folding a diagram and expanding its loops gives back the same steps in the same order. The search
-  for repeats isn't proved, so each repeat that it finds is checked on every call.
-- A reply is refused exactly when the writer has no open call for it, and otherwise closes just one.
+These hold for every call that returns.
+- Each method that writes a step adds just the one that you asked for, and leaves the earlier ones alone. A
+  refused `reply`, `give_up`, `branch` or `end` changes nothing.
+- A trace adds one step for each line that isn't blank, in order, up to the line that it reports. That
+  starts from the parsed line. Parsing it, and stopping at no line but a bad one, are only tested.
+- A reply or a give-up is refused exactly when the writer has no open call for it. Otherwise it closes
+  the newest one, leaves the others open, and points back to just the call that it closed.
+- In every diagram, a reply points back only to earlier calls that went the other way, and a give-up
+  only to calls with its own sender and receiver. Each points to at least one.
 - A branch of an alternative can end exactly when it leaves as many calls open, for each caller,
   callee and id, as the branch before it did. So they leave the same participants active. An optional
   block is held in the same way to what was open at its start.
-- A refused `reply`, `give_up`, `branch` or `end` changes nothing.
-- In a finished diagram, a call's outcome is `:unanswered` exactly when no reply was paired with it,
-  and finishing changes nothing else about the steps.
+- The calls that are open after a block are those that its branches left open, with none lost and
+  none made up. A branch of a parallel block can't answer a call of the branches above it.
+- `active()` lists exactly the participants that have an open call.
+- In a finished diagram, a call's outcome is `:unanswered` exactly when no reply points back to it. It's
+  `:answered` exactly when one does, no give-up does, and it isn't still open. Finishing changes nothing
+  else about the steps.
+- Folding a diagram and expanding its loops gives back the same steps in the same order.
+- A loop never parts a call from its reply or give-up, and never cuts a block.
+
+## What's checked on every call
+The proofs about loops and about the newest call rest on checks at run time, which would panic rather
+than give a wrong answer. That the checks always pass is only tested.
+- The search for repeats isn't proved. So folding checks that each one really repeats, and that each
+  of its rounds is a whole exchange.
+- "The newest" relies on the open calls staying in the order that they were written. That's proved,
+  except where a branch of a parallel block ends, and there it's checked.
 
 ## What's only tested
-- Which calls are open in and after nested and parallel blocks, which one a reply is paired with,
-  and which may go unanswered. These are compared with a model that follows every way through.
-- That every repeat is found, and that a loop never parts a call from its reply or cuts a block.
-  These are compared with a search that tries everything.
-- Active periods, reading traces, both outputs with their marks, and that nothing panics.
+- The proofs are about the writer's one record of open calls, in which the ways through the blocks are
+  merged. That it's right for each way taken alone is only tested: which replies are refused, which
+  calls a reply is paired with, who is active, and which calls may go unanswered. These are compared
+  with a model that follows every way, on random scripts and on deeply nested ones.
+- That every repeat is found. Folding is compared with a search that tries everything.
+- Both outputs. They're read back, and with their loops expanded have to show every step and mark.
+  Awkward text is tried in every place that takes text.
+- Active periods, the order of the participants, and that nothing panics.
 - The description is checked against expected text, but hasn't been run through Mermaid itself.
