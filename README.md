@@ -93,8 +93,8 @@ with the cube of their number: 500 take about a third of a second.
 
 ## What's proved
 These hold for every call that returns.
-- Each method that writes a step adds just the one that you asked for, and leaves the earlier ones alone. A
-  refused `reply`, `give_up`, `branch` or `end` changes nothing.
+- Each method that writes a step adds just the one that you asked for, and leaves the earlier ones
+  alone. A refused `reply`, `give_up`, `branch` or `end` changes nothing.
 - A trace adds one step for each line that isn't blank, in order, up to the line that it reports. That
   starts from the parsed line. Parsing it, and stopping at no line but a bad one, are only tested.
 - A reply or a give-up is refused exactly when the writer has no open call for it. Otherwise it closes
