@@ -89,3 +89,47 @@ test "two calls that are replaced together or not at all have no other call betw
   for _ in 0..3 { writer.reply("B", "A", "tell") }
   expect pairing(writer.finish())[2..] == [[3, 9], [1, 8], [0, 3]]
 }
+
+// Two parallel blocks, one inside the other. One branch may replace the newest calls, so the next
+// answers the call below those.
+fn reply_below_retries(edit writer: Writer, calls: Int) {
+  writer.begin_parallel("middle")
+  writer.begin_parallel("inner")
+  maybe_retry(edit writer, calls)
+  writer.branch("")
+  writer.reply("B", "A", "tell")
+  for _ in 0..2 { writer.end() }
+}
+
+test "a branch that's three blocks deep can answer an old call, and leave a newer one open" {
+  var writer = Writer.new()
+  writer.call("A", "B", "before")  // 0
+  writer.begin_parallel("outer")
+  writer.call("A", "B", "beside")  // 2
+  writer.branch("")
+  writer.call("A", "B", "own")         // 4
+  reply_below_retries(edit writer, 1)  // It may call at 9.
+  writer.end()
+  writer.reply("B", "A", "tell")
+  expect pairing(writer.finish()) == [[4], [0], [4, 9]]
+  expect outcomes(writer.finish()) == [:answered, :unanswered, :answered, :answered]
+}
+
+test "the calls that such a branch passes over keep their place among the other branches' calls" {
+  var writer = Writer.new()
+  for _ in 0..3 { writer.call("A", "B", "before") }  // 0, 1 and 2
+  writer.begin_parallel("outer")
+  writer.call("A", "B", "beside")  // 4
+  writer.branch("")
+  maybe_retry(edit writer, 1)          // It may call at 8.
+  reply_below_retries(edit writer, 2)  // It may call at 15 and 16.
+  writer.end()
+
+  // The open calls are now 1, 2 and 4, or 1, 4 and 8, or 4, 15 and 16.
+  writer.reply("B", "A", "tell")
+  writer.give_up("A", "B", "late")
+  writer.reply("B", "A", "tell")
+  diagram = writer.finish()
+  expect diagram.steps()[4] is :call(_, :maybe_unanswered)
+  expect pairing(diagram)[4..] == [[4, 8, 16], [2, 4, 15], [1, 4]]
+}
