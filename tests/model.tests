@@ -3,7 +3,7 @@
 import random
 import seqdiagram { BlockKind, Outcome, Writer }
 import ./helpers { outcomes, pairing }
-import ./scripts { Action, Route, nested_actions, perform, random_actions }
+import ./scripts { Action, Route, deep_actions, nested_actions, perform, random_actions }
 
 data Call { position: Int, route: Route }
 
@@ -158,6 +158,15 @@ test "so they are where blocks that answer and call again are nested in parallel
   var rng = random.new(7), marks_seen = Set<Outcome>()
   for _ in 0..500 {
     marks_seen.add_all(compare_with_model(nested_actions(edit rng)))
+  }
+
+  expect marks_seen.size == 3
+}
+
+test "and where blocks of every kind are nested up to six deep" {
+  var rng = random.new(12), marks_seen = Set<Outcome>()
+  for _ in 0..1000 {
+    marks_seen.add_all(compare_with_model(deep_actions(edit rng)))
   }
 
   expect marks_seen.size == 3

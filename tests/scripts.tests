@@ -58,6 +58,17 @@ pub fn nested_actions(edit rng: Rng) -> List<Action> {
   script.actions
 }
 
+// Actions whose blocks nest up to six deep, with any kind at any level. Most are parallel, since
+// each of the others multiplies the ways through them. The calls are alike, and there are enough of
+// them that a branch often reaches past its own to those from before several blocks.
+pub fn deep_actions(edit rng: Rng) -> List<Action> {
+  var script = Script { routes: routes[..1] }, forks_left = 4
+  for _ in 0..rng.between(3, 10) { script.add(:call(routes[0])) }
+  script.add_deep_part(edit rng, rng.between(3, 5), edit forks_left)
+  while script.balance[routes[0]] > 0 { script.add_close(edit rng, routes[0]) }
+  script.actions
+}
+
 // `balance` has each route's accepted calls, less its accepted replies and give-ups.
 type Script {
   routes: List<Route>,
@@ -95,11 +106,34 @@ fn Script.add_block(edit self, edit rng: Rng, levels: Int) {
 fn Script.add_part(edit self, edit rng: Rng, levels: Int) {
   if levels > 0 and rng.below(2) == 0 { return @add_block(edit rng, levels) }
   route = @pick_route(edit rng)
-  for _ in 0..rng.below(3) {
-    @add(if rng.below(8) == 0 { :give_up(route) } else { :reply(route) })
+  for _ in 0..rng.below(3) { @add_close(edit rng, route) }
+  for _ in 0..rng.below(3) { @add(:call(route)) }
+}
+
+fn Script.add_close(edit self, edit rng: Rng, route: Route) {
+  @add(if rng.below(8) == 0 { :give_up(route) } else { :reply(route) })
+}
+
+// A *fork* is an optional block or an alternative. Half of the innermost parts are forks.
+fn Script.add_deep_part(edit self, edit rng: Rng, levels: Int, edit forks_left: Int) {
+  is_fork = forks_left > 0 and rng.below(2 * levels + 2) == 0
+  if levels == 0 and not is_fork { return @add_part(edit rng, 0) }
+
+  kind: BlockKind = if is_fork { BlockKind.all[rng.below(2)] } else { :parallel }
+  if is_fork { forks_left -= 1 }
+  on_entry = copy @balance
+  @add(:begin(kind))
+  for branch in 0..if kind == :optional { 1 } else { rng.between(2, 3) } {
+    if branch > 0 { @add(:branch) }
+    if levels == 0 or rng.below(2) == 0 { @add_part(edit rng, 0) }
+    if levels > 0 {
+      @add_deep_part(edit rng, if rng.below(2) == 0 { levels - 1 } else { 0 }, edit forks_left)
+    }
+
+    if is_fork { @restore(on_entry) }
   }
 
-  for _ in 0..rng.below(3) { @add(:call(route)) }
+  @add(:end)
 }
 
 // Calls or replies until the branch may end.
