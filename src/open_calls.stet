@@ -72,8 +72,9 @@ pub fn OpenCalls.push(edit self, key: CallKey, position: Int) {
 
   call = OpenCall { positions: [position] }
   proof stacks.latest_goes_on_top(@stack(key), call, position)
+  height = @count(key)
   @stacks.get_or_insert(key, []).push(call)
-  if edit @tallies is some(tallies) { tallies.count_call(key) }
+  if edit @tallies is some(tallies) { tallies.count_step(key, height, height + 1) }
 }
 
 // Closes the newest call with this key.
@@ -91,10 +92,11 @@ pub fn OpenCalls.pop(edit self, key: CallKey) -> OpenCall? {
     }
   }
 
-  if @count(key) == 0 { return none }
+  height = @count(key)
+  if height == 0 { return none }
   call = @stacks[key].pop()
   if @stacks[key].is_empty() { @stacks.swap_remove(key) }
-  if edit @tallies is some(tallies) { tallies.count_close(key) }
+  if edit @tallies is some(tallies) { tallies.count_step(key, height, height - 1) }
   call
 }
 
@@ -169,7 +171,21 @@ pub fn OpenCalls.join(edit self, other: OpenCalls) {
 // Begins a parallel block, and returns what's set aside until it ends. That's no calls yet, but it
 // has the tallies of any parallel block around this one.
 pub fn OpenCalls.begin_parallel(edit self) -> OpenCalls {
-  OpenCalls { tallies: replace(edit @tallies, Tallies.new()) }
+  set_aside = OpenCalls { tallies: @tallies.take() }
+  @tallies = @start_tallies(set_aside.tallies)
+  set_aside
+}
+
+// The tallies of a parallel branch that starts with these calls, inside any that has `outer`.
+fn OpenCalls.start_tallies(self, outer: Tallies?) -> Tallies {
+  var tallies = Tallies.new()
+  around = outer else return tallies
+  for key, stack in @stacks {
+    // No count divides a stack of one, so a call with an id of its own needn't be looked up.
+    if stack.size > 1 { tallies.follow(around, key, stack.size) }
+  }
+
+  tallies
 }
 
 // Ends a branch of the parallel block that began at `start`, and sets aside the calls that it made.
@@ -179,7 +195,7 @@ pub fn OpenCalls.end_parallel_branch(edit self, start: Int, edit set_aside: Open
   // The next branch can't answer a call that was made in the block.
   claim @are_before(start)
 
-  branch = replace(edit @tallies, Tallies.new()) else panic("a parallel block has tallies")
+  branch = @tallies.take() else panic("a parallel block has tallies")
   if edit set_aside.tallies is some(outer) {
     outer.count_branch(branch, key => set_aside.stacks.get(key)?.size else 0)
   }
@@ -194,15 +210,16 @@ pub fn OpenCalls.end_parallel_branch(edit self, start: Int, edit set_aside: Open
       }
     }
 
-    closed = branch.closed(key)
+    kept = branch.kept(key)
     edit earlier = set_aside.stacks.get_or_insert(key, [])
-    if closed.size == 1 {
+    if kept.size == 1 {
       stacks.append(edit earlier, stack)
     } else {
-      most = closed[closed.size - 1]
-      earlier = stacks.interleave(earlier, stack, start, closed.map(count => most - count))
+      earlier = stacks.interleave(earlier, stack, start, kept.map(count => count - kept[0]))
     }
   }
+
+  @tallies = @start_tallies(set_aside.tallies)
 }
 
 // Whether these and `set_aside` together have the same calls as the two had before.

@@ -1,63 +1,96 @@
-// Counts how many calls from before a parallel block one of its branches has closed. That can
+// Counts how many calls from before a parallel block one of its branches has kept open. That can
 // differ from one way through the branch to another, and the open calls alone don't show how.
 
 import ./open_calls { CallKey }
 
-// What a branch has done to the calls with one key.
-data Tally {
-  // How many more are open than at the branch's start. That's the same on every way through it.
-  growth: Int = 0,
-  // How many of those from before the branch it has closed, on each way. These are sorted.
-  closed: List<Int> = [0],
+// On some way, the oldest `kept` calls of a stack are from before a parallel block, and the others
+// aren't. At `level` 0 that's the branch's own block, at 1 the parallel block around it, and so on.
+data Count { level: Int, kept: Int }
+
+// What a branch has done to the stack with one key. Its heights are the same on every way.
+data Tally { height_on_entry: Int, height: Int, counts: List<Count> }
+
+fn Tally.untouched(height: Int) -> Tally {
+  Tally { height_on_entry: height, height, counts: [Count { level: 0, kept: height }] }
 }
 
-// A key has no entry if the branch has left its calls as it found them.
+fn Tally.kept(self) -> List<Int> {
+  @counts.filter(count => count.level == 0).map(count => count.kept)
+}
+
+// Whether some of a stack's calls are from before the block, and some aren't. A nested branch that
+// starts with that stack has to follow this count itself. It may pass over newer calls to close
+// older ones, so how many it closed doesn't say which.
+fn Count.divides(self, height: Int) -> Bool { 0 < @kept < height }
+
+// A key has no entry if its tally is untouched.
 pub type Tallies { by_key: Map<CallKey, Tally> = Map() }
 
 pub fn Tallies.new() -> Tallies { Tallies {} }
 
-pub fn Tallies.closed(self, key: CallKey) -> List<Int> { @get(key).closed }
+// How many calls from before the branch are still open, on each way, from the fewest to the most.
+// The branch has to have a call of its own with this key.
+pub fn Tallies.kept(self, key: CallKey) -> List<Int> { @by_key[key].kept() }
 
-fn Tallies.get(self, key: CallKey) -> Tally { @by_key.get(key) else Tally {} }
+fn Tallies.get(self, key: CallKey, height: Int) -> Tally {
+  @by_key.get(key) else Tally.untouched(height)
+}
 
 fn Tallies.set(edit self, key: CallKey, take tally: Tally) {
-  tally.closed.sort()
-  tally.closed.dedup()
-  if tally.growth == 0 and tally.closed == [0] {
+  tally.counts.sort_by(count => (count.level, count.kept))
+  tally.counts.dedup()
+  if tally == Tally.untouched(tally.height) {
     @by_key.swap_remove(key)
   } else {
     @by_key[key] = tally
   }
 }
 
-pub fn Tallies.count_call(edit self, key: CallKey) { @add(key, Tally { growth: 1 }, 0) }
+// Counts a call that was made or closed, by the height of its stack before and after.
+pub fn Tallies.count_step(edit self, key: CallKey, before: Int, after: Int) {
+  tally = @get(key, before)
+  counts = tally.counts.map(count => Count { ..count, kept: min(count.kept, after) })
+  @set(key, Tally { ..tally, height: after, counts })
+}
 
-pub fn Tallies.count_close(edit self, key: CallKey) {
-  @add(key, Tally { growth: -1, closed: [1] }, 0)
+// Takes over the counts of the branch around this one that divide a stack which this one starts
+// with. `count_branch` hands them back.
+pub fn Tallies.follow(edit self, outer: Tallies, key: CallKey, height: Int) {
+  theirs = outer.by_key.get(key) else return
+  var tally = Tally.untouched(height)
+  for count in theirs.counts {
+    if count.divides(height) { tally.counts.push(Count { ..count, level: count.level + 1 }) }
+  }
+
+  @set(key, tally)
 }
 
 // Counts a branch of a parallel block that's nested in this one. `out_of_reach` says how many of a
 // key's newest calls that branch couldn't answer.
 pub fn Tallies.count_branch(edit self, inner: Tallies, out_of_reach: fn(CallKey) -> Int) {
-  for key, tally in inner.by_key { @add(key, tally, out_of_reach(key)) }
-}
+  for key, branch in inner.by_key {
+    so_far = @get(key, branch.height_on_entry + out_of_reach(key))
+    followed = branch.counts.filter(count => count.level > 0)
+    var counts = followed.map(count => Count { ..count, level: count.level - 1 })
+    for count in so_far.counts {
+      if count.divides(branch.height_on_entry) { continue }
 
-fn Tallies.add(edit self, key: CallKey, next: Tally, out_of_reach: Int) {
-  so_far = @get(key)
-  var closed = List<Int>()
-  for count in so_far.closed {
-    // The branch's own calls are newer, so they're closed first.
-    own = max(so_far.growth + count - out_of_reach, 0)
-    for more in next.closed { closed.push(count + max(more - own, 0)) }
+      // This count takes in every call that the nested branch found, or else it's 0 and stays so.
+      for kept in branch.kept() {
+        closed = branch.height_on_entry - kept
+        counts.push(Count { ..count, kept: max(count.kept - closed, 0) })
+      }
+    }
+
+    @set(key, Tally { ..so_far, height: branch.height + out_of_reach(key), counts })
   }
-
-  @set(key, Tally { growth: so_far.growth + next.growth, closed })
 }
 
 // Adds the ways through another branch of an alternative, which left as many calls open.
 pub fn Tallies.join(edit self, other: Tallies) {
   for key in Set.of(@by_key.keys() + other.by_key.keys()) {
-    tally = @get(key)
-    @set(key, Tally { ..tally, closed: tally.closed + other.closed(key) })
+    height = (@by_key.get(key) else other.by_key[key]).height
+    tally = @get(key, height)
+    @set(key, Tally { ..tally, counts: tally.counts + other.get(key, height).counts })
   }
 }
