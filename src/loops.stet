@@ -22,8 +22,9 @@ spec fn repeated(steps: [Step], count: Int) -> [Step] {
   if count <= 0 { [] } else { repeated(steps, count - 1) + steps }
 }
 
-// Whether each round of each loop is a whole exchange among `steps`, which start with those that
-// the items stand for. A loop inside another is whole within that one's body.
+// Whether each loop has at least two rounds, and each round is a whole exchange among `steps`,
+// which start with those that the items stand for. A loop inside another is whole within that one's
+// body.
 pub spec fn has_whole_loops(items: [Item], steps: [Step]) -> Bool {
   last = items.last() else return true
   before = items[..items.size - 1]
@@ -31,7 +32,9 @@ pub spec fn has_whole_loops(items: [Item], steps: [Step]) -> Bool {
     :step(_) => true
     :repeat(repeat) => {
       body = expanded(repeat.body)
-      has_whole_rounds(steps, expanded(before).size, body.size, repeat.count)
+      repeat.count >= 2
+        and not body.is_empty()
+        and has_whole_rounds(steps, expanded(before).size, body.size, repeat.count)
         and has_whole_loops(repeat.body, body)
     }
   }
@@ -98,7 +101,7 @@ pub fn fold(steps: [Step]) -> List<Item> {
 
 fn is_repeat_of(stretch: [Step], body: [Step], count: Int) -> Bool {
   claim if result {
-    stretch == repeated(body, count) and 0 < body.size < stretch.size
+    stretch == repeated(body, count) and count >= 2 and 0 < body.size < stretch.size
   }
 
   if body.is_empty() or count < 2 { return false }
