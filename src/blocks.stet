@@ -77,11 +77,12 @@ pub fn OpenBlock.next_branch(edit self, edit open: OpenCalls) fails Refusal {
       and (old self).leaves_open(old open, left)
   }
 
-  // The next branch of a parallel block can only answer calls from before the block.
+  // The next branch of a parallel block can answer calls from before the block, and no others.
   claim if old self is :parallel(start, earlier) {
     self is :parallel(kept, set_aside)
       and kept == start
       and open.are_before(start)
+      and open.keeps_older_calls(old open, start)
       and open.has_moved_calls(set_aside, old open, earlier)
   }
 

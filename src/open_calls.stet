@@ -43,6 +43,15 @@ pub spec fn OpenCalls.are_before(self, start: Int) -> Bool {
   }
 }
 
+// Whether these still have each call of `before` that, on every way, was made before `start`.
+pub spec fn OpenCalls.keeps_older_calls(self, before: OpenCalls, start: Int) -> Bool {
+  every key: CallKey {
+    every height, call in before.stack(key) {
+      call.may_be_since(start) or @stack(key).get(height) == call
+    }
+  }
+}
+
 // Whether these are the calls of `a` and `b`, with none lost and none made up.
 pub spec fn OpenCalls.is_union(self, a: OpenCalls, b: OpenCalls) -> Bool {
   every key: CallKey { stacks.is_union(@stack(key), a.stack(key), b.stack(key)) }
@@ -192,8 +201,8 @@ fn OpenCalls.start_tallies(self, outer: Tallies?) -> Tallies {
 pub fn OpenCalls.end_parallel_branch(edit self, start: Int, edit set_aside: OpenCalls) {
   claim @has_moved_calls(set_aside, old self, old set_aside)
 
-  // The next branch can't answer a call that was made in the block.
-  claim @are_before(start)
+  // The next branch can't answer a call that was made in the block, and can answer the others.
+  claim @are_before(start) and @keeps_older_calls(old self, start)
 
   branch = @tallies.take() else panic("a parallel block has tallies")
   if edit set_aside.tallies is some(outer) {

@@ -243,11 +243,12 @@ pub fn Writer.branch(edit self, label: Str) fails Refusal {
       and (old @blocks)[@blocks.size - 1].leaves_open(old @open, left)
   }
 
-  // The next branch of a parallel block can only answer calls from before the block.
+  // The next branch of a parallel block can answer calls from before the block, and no others.
   claim if (old @blocks).last() is some(:parallel(start, earlier)) {
     @blocks.last() is some(:parallel(kept, set_aside))
       and kept == start
       and @open.are_before(start)
+      and @open.keeps_older_calls(old @open, start)
       and @open.has_moved_calls(set_aside, old @open, earlier)
   }
 
