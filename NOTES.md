@@ -7,6 +7,13 @@
   through it and none on another.
 - **Does that rule cover an optional block?** Here it does. An optional block is an alternative whose
   other branch is empty, so it has to leave open what it found open.
+- **May an alternative have just one branch?** Here it may, and its branches are taken to cover every
+  case. So a call that's answered inside a lone `alt [paid]` has no mark, though a reader may take that
+  block as optional. It could be held to an optional block's rule instead.
+- **How many blocks does a diagram need?** The spec gives no sizes. Here some uses of thousands of blocks
+  take minutes or gigabytes, as README.md lists. A message that expects no reply is an open call to the
+  end, so it slows every later block. Blocks could record only what they change, or such messages
+  could be a kind of their own.
 - **Which description and which trace format?** The spec names neither. The description is Mermaid's,
   and a trace is JSON Lines.
 
@@ -22,9 +29,10 @@
 ## Other rules
 - Only the callee becomes active. It stays so until its call is answered or given up, or else to the
   end of the diagram.
+- Who is active is read from the top. So a participant that replies in one parallel branch is shown as
+  idle in those below it.
 - A reply without an id answers only a call without one. In a trace, the ids `7` and `"7"` are the same.
 - Names are compared exactly, and any text is a name.
-- An alternative's branches are taken to cover every case, even if there's only one.
 - Only one branch of a parallel block can answer a call from before it. None of the others can if that
   branch may have answered it and called again.
 - The newest open call is the one that was written last, so after a parallel block it's a later

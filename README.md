@@ -85,11 +85,15 @@ A bad line fails with a `TraceError` that has its number. The lines before it st
 A call that gets no reply is marked `(unanswered)`, and its arrow ends in a cross. One that gets a
 reply in only some branches is marked `(may go unanswered)`.
 
-Reading, folding and writing out 500,000 messages takes under two seconds, in about 300 MB. Each
-branch of a block also takes time for each call that's open at it, so 5,000 blocks among thousands of
-open calls take about four seconds. `give_up` closes a call that will never be answered. If many
-branches of one parallel block may each answer and repeat the same call, with no ids, the time grows
-with the cube of their number: 500 take about a third of a second.
+Reading, folding and writing out 500,000 messages takes about two seconds, in about 300 MB. Three
+uses of blocks cost much more as they grow:
+- Each branch takes time for each call that's open at it. If each of 5,000 alternatives has one more
+  call open, with an id of its own, they take five seconds, and 10,000 take over twenty. `give_up`
+  closes a call that will never be answered.
+- If many blocks in a row may each answer a call and repeat it, each reply points back to all the
+  earlier tries. 5,000 such blocks take 400 MB, and 10,000 take 1.5 GB.
+- If many branches of one parallel block may each answer and repeat the same call, with no ids, the
+  time grows with the cube of their number. 500 take half a second, and 2,000 nearly a minute.
 
 ## What's proved
 These hold for every call that returns.
@@ -105,13 +109,16 @@ These hold for every call that returns.
   callee and id, as the branch before it did. So they leave the same participants active. An optional
   block is held in the same way to what was open at its start.
 - The calls that are open after a block are those that its branches left open, with none lost and
-  none made up. A branch of a parallel block can't answer a call of the branches above it.
+  none made up.
+- A branch of a parallel block can't answer a call of the branches above it. It can answer any call
+  from before the block that they can't have closed.
 - `active()` lists exactly the participants that have an open call.
 - In a finished diagram, a call's outcome is `:unanswered` exactly when no reply points back to it. It's
   `:answered` exactly when one does, no give-up does, and it isn't still open. Finishing changes nothing
   else about the steps.
 - Folding a diagram and expanding its loops gives back the same steps in the same order.
-- A loop never parts a call from its reply or give-up, and never cuts a block.
+- A loop has a body and at least two rounds. It never parts a call from its reply or give-up, and
+  never cuts a block.
 
 ## What's checked on every call
 The proofs about loops and about the newest call rest on checks at run time, which would panic rather
@@ -125,7 +132,7 @@ than give a wrong answer. That the checks always pass is only tested.
 - The proofs are about the writer's one record of open calls, in which the ways through the blocks are
   merged. That it's right for each way taken alone is only tested: which replies are refused, which
   calls a reply is paired with, who is active, and which calls may go unanswered. These are compared
-  with a model that follows every way, on random scripts and on deeply nested ones.
+  with a model that follows every way, on random scripts and on ones nested up to six deep.
 - That every repeat is found. Folding is compared with a search that tries everything.
 - Both outputs. They're read back, and with their loops expanded have to show every step and mark.
   Awkward text is tried in every place that takes text.
