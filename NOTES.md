@@ -1,37 +1,29 @@
 # Notes
 
 ## Open questions about the spec
-- **How alike must an alternative's branches end?** The spec says that they leave the same
-  participants active. Here those must also be active *for the same calls*: as many, from the same
-  callers, with the same ids. Otherwise a reply after the block would have an open call on one way
-  through it and none on another.
-- **Does that rule cover an optional block?** Here it does. An optional block is an alternative whose
-  other branch is empty, so it has to leave open what it found open.
 - **May an alternative have just one branch?** Here it may, and its branches are taken to cover every
   case. So a call that's answered inside a lone `alt [paid]` has no mark, though a reader may take that
   block as optional. It could be held to an optional block's rule instead.
-- **How many blocks does a diagram need?** The spec gives no sizes. Here some uses of thousands of blocks
-  take minutes or gigabytes, as README.md lists. A message that expects no reply is an open call to the
-  end, so it slows every later block. Blocks could record only what they change, or such messages
-  could be a kind of their own.
-- **Which description and which trace format?** The spec names neither. The description is Mermaid's,
-  and a trace is JSON Lines.
 
 ## Rules that must always hold
 1. Expanding the loops gives me back my messages, all of them, in order.
 2. A reply without an open call is refused, whichever way through the blocks leads to it.
 3. Every call that goes unanswered is marked, and no other call is.
-4. All branches of an alternative leave the same participants active.
+4. All branches of an alternative leave the same calls open, ids included, and so the same
+   participants active. An optional block leaves open what it found open.
 5. A refused step leaves my diagram as it was.
 6. A loop holds whole exchanges. It never parts a call from its reply, or cuts a block in two.
 7. No name or label can add a statement to the description, or push the drawing out of line.
 
 ## Other rules
+- The description is Mermaid's, and a trace is JSON Lines.
+- A diagram is for people to read, so the costs that README.md lists for thousands of blocks are
+  accepted. Nothing is to be redesigned for them.
 - Only the callee becomes active. It stays so until its call is answered or given up, or else to the
   end of the diagram.
 - Who is active is read from the top. So a participant that replies in one parallel branch is shown as
   idle in those below it.
-- A reply without an id answers only a call without one. In a trace, the ids `7` and `"7"` are the same.
+- A reply without an id answers only a call without one.
 - Names are compared exactly, and any text is a name.
 - Only one branch of a parallel block can answer a call from before it. None of the others can if that
   branch may have answered it and called again.

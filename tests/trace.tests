@@ -1,6 +1,6 @@
 import json
 import random
-import seqdiagram { TraceError, Writer }
+import seqdiagram { CallKey, TraceError, Writer }
 import ./helpers { outcomes }
 import ./scripts { perform, random_actions }
 
@@ -39,6 +39,30 @@ test "ids that are too large for an Int stay apart" {
   )
 
   expect outcomes(writer.finish()) == [:answered, :unanswered]
+}
+
+test "the ids 7 and 7.0 differ" {
+  var writer = Writer.new()
+  writer.add_trace(`{"kind": "call", "from": "A", "to": "B", "id": 7}`)
+  expect writer.add_trace(`{"kind": "reply", "from": "B", "to": "A", "id": 7.0}`) fails TraceError {
+    line_number: 1,
+    problem: :refused(:no_open_call(CallKey { caller: "A", callee: "B", id: some("7.0") })),
+  }
+}
+
+test "a line with NaN or a duplicate key is refused, even in a field that's skipped" {
+  extra = each(
+    `"label": NaN`,
+    `"id": NaN`,
+    `"took": NaN`,
+    `"to": "B"`,
+    `"at": 1, "at": 1`,
+    `"tags": {"a": 1, "a": 2}`,
+  )
+
+  var writer = Writer.new()
+  line = `{"kind": "call", "from": "A", "to": "B", ` + extra + "}"
+  expect writer.add_trace(line) fails TraceError { line_number: 1, problem: :malformed(_) }
 }
 
 test "a bad line is reported by its number, and only the lines before it are added" {
