@@ -1,5 +1,5 @@
 import seqdiagram { CallKey, Writer }
-import ./helpers { outcomes }
+import ./helpers { outcomes, pairing }
 
 test "each branch can answer a call from before the block" {
   var writer = Writer.new()
@@ -71,6 +71,55 @@ test "an optional block has to leave open what it found open" {
   writer.call("A", "B", "ask again")
   writer.end()
   expect outcomes(writer.finish()) == [:maybe_unanswered, :unanswered]
+}
+
+test "a call can't be answered only inside a one-branch alternative, until another is added" {
+  var writer = Writer.new()
+  writer.call("Web", "Shop", "order")
+  writer.begin_alternative("paid")
+  writer.reply("Shop", "Web", "ok")
+  expect writer.end() fails :branches_differ(CallKey { caller: "Web", callee: "Shop", id: none })
+  writer.branch("not paid")
+  writer.give_up("Web", "Shop", "timeout")
+  writer.end()
+  expect outcomes(writer.finish()) == [:maybe_unanswered]
+}
+
+test "a call that's made only inside a one-branch alternative can't be answered after it" {
+  var writer = Writer.new()
+  writer.begin_alternative("cold")
+  writer.call("Web", "Shop", "warm up")
+  expect writer.end() fails :branches_differ(CallKey { caller: "Web", callee: "Shop", id: none })
+  writer.reply("Shop", "Web", "ready")
+  writer.end()
+  expect writer.reply("Shop", "Web", "ready") fails :no_open_call(_)
+  expect outcomes(writer.finish()) == [:answered]
+}
+
+fn order_again_if_busy() -> Writer {
+  var writer = Writer.new()
+  writer.call("Web", "Shop", "order")
+  writer.begin_alternative("busy")
+  writer.reply("Shop", "Web", "busy")
+  writer.call("Web", "Shop", "order again")
+  writer.end()
+  writer
+}
+
+test "a one-branch alternative is marked as an optional block is, and still shown as an alt" {
+  diagram = order_again_if_busy().finish()
+  expect outcomes(diagram) == [:maybe_unanswered, :unanswered]
+  expect diagram.steps()[1] == :begin(:alternative, "busy")
+  expect diagram.steps()[4] == :end(:alternative)
+  expect diagram.to_drawing().contains("alt [busy]")
+  expect diagram.to_mermaid().contains("  alt busy\n") and not diagram.to_mermaid().contains("else")
+}
+
+test "a reply after a one-branch alternative also answers the call that's open if it's skipped" {
+  var writer = order_again_if_busy()
+  writer.reply("Shop", "Web", "ok")
+  expect pairing(writer.finish()) == [[0], [0, 3]]
+  expect outcomes(writer.finish()) == [:answered, :answered]
 }
 
 test "blocks have to be begun and ended in order" {
