@@ -36,30 +36,50 @@ pub spec fn OpenBlock.has_calls_among(self, steps: [Step]) -> Bool {
   }
 }
 
-// Whether the current branch may end with these calls open.
-pub spec fn OpenBlock.accepts(self, open: OpenCalls) -> Bool {
+// Whether another branch may follow one that leaves these calls open.
+pub spec fn OpenBlock.may_branch(self, open: OpenCalls) -> Bool {
   match self {
-    :optional(on_entry) => open.agrees_with(on_entry)
-    :alternative(_, left) => if left is some(earlier) { open.agrees_with(earlier) } else { true }
+    :optional(_) => false
+    :alternative(_, some(left)) => open.agrees_with(left)
+    :alternative(_, none) | :parallel(_, _) => true
+  }
+}
+
+// Whether the block may end with these calls open. An optional block may be skipped, and so may an
+// alternative that ends with one branch. That way leaves open what was open on entry.
+pub spec fn OpenBlock.may_end(self, open: OpenCalls) -> Bool {
+  match self {
+    :optional(others) | :alternative(others, none) | :alternative(_, some(others)) =>
+      open.agrees_with(others)
     :parallel(_, _) => true
   }
 }
 
-// Whether `after` has just the calls that the current branch or another leaves open. An optional
-// block's other branch is empty, and a parallel block's branches all happen, so their calls add up.
+// Whether `after` has just the calls that the last branch or another way through the block leaves
+// open. A parallel block's branches all happen, so their calls add up.
 pub spec fn OpenBlock.leaves_open(self, current: OpenCalls, after: OpenCalls) -> Bool {
   match self {
-    :alternative(_, none) => identical(after, current)
-    :optional(others) | :alternative(_, some(others)) =>
+    :optional(others) | :alternative(others, none) | :alternative(_, some(others)) =>
       after.is_union(current, others) and after.agrees_with(current)
     :parallel(_, others) => after.is_union(current, others)
       and every key: CallKey { after.count(key) == current.count(key) + others.count(key) }
   }
 }
 
+// Whether `left` has just the calls that an alternative's current branch or any earlier one leaves
+// open.
+pub spec fn adds_branch(earlier: OpenCalls?, current: OpenCalls, left: OpenCalls) -> Bool {
+  left.agrees_with(current)
+    and if earlier is some(others) {
+      left.is_union(current, others)
+    } else {
+      identical(left, current)
+    }
+}
+
 // Ends the current branch, and sets `open` to what the next one starts from.
 pub fn OpenBlock.next_branch(edit self, edit open: OpenCalls) fails Refusal {
-  claim succeeds == (old self is not :optional(_) and (old self).accepts(old open))
+  claim succeeds == (old self).may_branch(old open)
   claim if fails { identical(self, old self) and identical(open, old open) }
 
   // No call is forgotten or made up.
@@ -69,12 +89,11 @@ pub fn OpenBlock.next_branch(edit self, edit open: OpenCalls) fails Refusal {
   }
 
   // The next branch starts afresh, and will be held to what this one left.
-  claim if succeeds and old self is :alternative(on_entry, _) {
+  claim if succeeds and old self is :alternative(on_entry, earlier) {
     identical(open, on_entry)
       and self is :alternative(kept, some(left))
       and identical(kept, on_entry)
-      and left.agrees_with(old open)
-      and (old self).leaves_open(old open, left)
+      and adds_branch(earlier, old open, left)
   }
 
   // The next branch of a parallel block can answer calls from before the block, and no others.
@@ -98,7 +117,7 @@ pub fn OpenBlock.next_branch(edit self, edit open: OpenCalls) fails Refusal {
 
 // Ends the last branch, and sets `open` to what's open after the block.
 pub fn OpenBlock.end(self, edit open: OpenCalls) fails Refusal {
-  claim succeeds == @accepts(old open)
+  claim succeeds == @may_end(old open)
   claim if fails { identical(open, old open) }
   claim if self is not :parallel(_, _) { open.agrees_with(old open) }
 

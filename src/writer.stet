@@ -1,4 +1,4 @@
-import ./blocks { OpenBlock }
+import ./blocks { OpenBlock, adds_branch }
 import ./diagram { Diagram }
 import ./loops { expanded }
 import ./open_calls { CallKey, OpenCalls, callee_was_called }
@@ -225,7 +225,7 @@ fn Writer.begin(edit self, take block: OpenBlock, label: Str) {
 // Ends a branch of the innermost block, and starts its next.
 pub fn Writer.branch(edit self, label: Str) fails Refusal {
   claim if fails { identical(self, old self) }
-  claim succeeds == ((old self).may_end_branch() and (old @blocks).last() is not some(:optional(_)))
+  claim succeeds == ((old @blocks).last() is some(block) and block.may_branch(old @open))
   claim if succeeds {
     identical(@blocks[..@blocks.size - 1], (old @blocks)[..old @blocks.size - 1])
   }
@@ -235,12 +235,11 @@ pub fn Writer.branch(edit self, label: Str) fails Refusal {
   }
 
   // The next branch of an alternative starts afresh, and will be held to what this one left.
-  claim if succeeds and (old @blocks).last() is some(:alternative(on_entry, _)) {
+  claim if succeeds and (old @blocks).last() is some(:alternative(on_entry, earlier)) {
     identical(@open, on_entry)
       and @blocks.last() is some(:alternative(kept, some(left)))
       and identical(kept, on_entry)
-      and left.agrees_with(old @open)
-      and (old @blocks)[@blocks.size - 1].leaves_open(old @open, left)
+      and adds_branch(earlier, old @open, left)
   }
 
   // The next branch of a parallel block can answer calls from before the block, and no others.
@@ -260,7 +259,7 @@ pub fn Writer.branch(edit self, label: Str) fails Refusal {
 // Ends the innermost block.
 pub fn Writer.end(edit self) fails Refusal {
   claim if fails { identical(self, old self) }
-  claim succeeds == (old self).may_end_branch()
+  claim succeeds == ((old @blocks).last() is some(block) and block.may_end(old @open))
   claim if succeeds { identical(@blocks, (old @blocks)[..old @blocks.size - 1]) }
   claim if succeeds and (old @blocks).last() is some(block) {
     @steps == old @steps + [:end(block.kind())] and block.leaves_open(old @open, @open)
@@ -271,14 +270,20 @@ pub fn Writer.end(edit self) fails Refusal {
     every name: Text { @open.keeps_active(name) == left.keeps_active(name) }
   }
 
+  // Whoever skips a block is still waiting for every call from before it, and has made no other.
+  claim if succeeds
+      and (old @blocks).last() is some(:optional(before) | :alternative(before, none)) {
+    every key: CallKey {
+      @open.count(key) == before.count(key) and every position: Int {
+        if before.holds(key, position) { @open.holds(key, position) }
+      }
+    }
+  }
+
   block = @blocks.last() else fail :no_open_block
   block.end(edit @open)
   @steps.push(:end(block.kind()))
   _ = @blocks.pop()
-}
-
-spec fn Writer.may_end_branch(self) -> Bool {
-  @blocks.last() is some(block) and block.accepts(@open)
 }
 
 // The participants that are working on a call now, from left to right.

@@ -1,6 +1,6 @@
 // Compares a Writer with a model that follows every way through the blocks separately.
 
-import random
+import random { Rng }
 import seqdiagram { BlockKind, Outcome, Writer }
 import ./helpers { outcomes, pairing }
 import ./scripts { Action, Route, deep_actions, nested_actions, perform, random_actions }
@@ -84,7 +84,11 @@ fn Model.end_branch(edit self, is_last: Bool) -> Bool {
     if is_last { @reveal_branches() }
   } else {
     if block.kind == :optional and not is_last { return false }
-    ways = Set.of(block.finished + @ways).keys()
+
+    // Skipping a block that ends with one branch is a way through it too.
+    may_be_skipped = is_last and block.finished.is_empty()
+    others = if may_be_skipped { block.on_entry } else { block.finished }
+    ways = Set.of(others + @ways).keys()
     if not ways.all(way => routes_of(way) == routes_of(ways[0])) { return false }
     @ways = if is_last { ways } else { block.on_entry }
     @blocks[@blocks.size - 1].finished = ways
@@ -103,10 +107,7 @@ fn Model.perform(edit self, action: Action) -> Bool {
     :reply(route) => if not @close(route, is_reply: true) { return false }
     :give_up(route) => if not @close(route, is_reply: false) { return false }
     :note(_) => {}
-    :begin(kind) => {
-      finished: List<Way> = if kind == :optional { @ways } else { [] }
-      @blocks.push(Block { kind, start: @size, on_entry: @ways, finished })
-    }
+    :begin(kind) => @blocks.push(Block { kind, start: @size, on_entry: @ways, finished: [] })
     :branch => if not @end_branch(is_last: false) { return false }
     :end => if not @end_branch(is_last: true) { return false }
   }
@@ -167,6 +168,26 @@ test "and where blocks of every kind are nested up to six deep" {
   var rng = random.new(12), marks_seen = Set<Outcome>()
   for _ in 0..1000 {
     marks_seen.add_all(compare_with_model(deep_actions(edit rng)))
+  }
+
+  expect marks_seen.size == 3
+}
+
+// Turns about half of the optional blocks into alternatives, which then have one branch.
+fn with_lone_alternatives(edit rng: Rng, take actions: List<Action>) -> List<Action> {
+  for edit action in actions {
+    if action is :begin(:optional) and rng.below(2) == 0 { action = :begin(:alternative) }
+  }
+
+  actions
+}
+
+test "and wherever an alternative with one branch is nested" {
+  var rng = random.new(13), marks_seen = Set<Outcome>()
+  for _ in 0..300 {
+    for actions in [nested_actions(edit rng), deep_actions(edit rng)] {
+      marks_seen.add_all(compare_with_model(with_lone_alternatives(edit rng, actions)))
+    }
   }
 
   expect marks_seen.size == 3
