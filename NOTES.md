@@ -1,16 +1,13 @@
 # Notes
 
-## Open questions about the spec
-- **May an alternative have just one branch?** Here it may, and its branches are taken to cover every
-  case. So a call that's answered inside a lone `alt [paid]` has no mark, though a reader may take that
-  block as optional. It could be held to an optional block's rule instead.
-
 ## Rules that must always hold
 1. Expanding the loops gives me back my messages, all of them, in order.
-2. A reply without an open call is refused, whichever way through the blocks leads to it.
-3. Every call that goes unanswered is marked, and no other call is.
+2. A reply without an open call is refused, whichever way through the blocks leads to it. Skipping an
+   optional block, or an alternative with one branch, is one of those ways.
+3. Every call that goes unanswered on some such way is marked, and no other call is.
 4. All branches of an alternative leave the same calls open, ids included, and so the same
-   participants active. An optional block leaves open what it found open.
+   participants active. An optional block, or an alternative that ends with one branch, leaves open
+   what it found open.
 5. A refused step leaves my diagram as it was.
 6. A loop holds whole exchanges. It never parts a call from its reply, or cuts a block in two.
 7. No name or label can add a statement to the description, or push the drawing out of line.

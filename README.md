@@ -64,6 +64,10 @@ and a recorded trace.
 A step that breaks a rule fails with a `Refusal`, such as `:no_open_call` or `:branches_differ`, and
 you can go on writing. If one branch replies and another times out, end the second with `give_up`.
 
+An alternative with two or more branches is taken to cover every case. One that ends with a single
+branch may be skipped, so it's ended, paired and marked as an optional block is, though it's still
+shown as `alt`. If its `end` is refused, you can still give it another branch.
+
 A trace has one JSON object on each line. `kind` is `call`, `reply` or `give_up`, `label` and `id` are
 optional, and other fields are skipped. Give ids if replies can come out of order.
 
@@ -110,11 +114,12 @@ These hold for every call that returns.
   the newest one, leaves the others open, and points back to just the call that it closed.
 - In every diagram, a reply points back only to earlier calls that went the other way, and a give-up
   only to calls with its own sender and receiver. Each points to at least one.
-- A branch of an alternative can end exactly when it leaves as many calls open, for each caller,
-  callee and id, as the branch before it did. So they leave the same participants active. An optional
-  block is held in the same way to what was open at its start.
-- The calls that are open after a block are those that its branches left open, with none lost and
-  none made up.
+- An alternative's first branch can always be followed by another. A later one can end exactly when
+  it leaves as many calls open, for each caller, callee and id, as the branch before it did. So they
+  leave the same participants active. An optional block, or an alternative that ends with one branch,
+  is held in the same way to what was open at its start.
+- The calls that are open after a block are those that its branches left open, and if it may be
+  skipped, those that were open at its start. None is lost and none is made up.
 - A branch of a parallel block can't answer a call of the branches above it. It can answer any call
   from before the block that they can't have closed.
 - `active()` lists exactly the participants that have an open call.

@@ -124,8 +124,8 @@ pub fn OpenBlock.end(self, edit open: OpenCalls) fails Refusal {
   claim if succeeds { @leaves_open(old open, open) }
 
   match self {
-    :optional(on_entry) => merge(edit open, on_entry)
-    :alternative(_, left) => if left is some(earlier) { merge(edit open, earlier) }
+    :optional(on_entry) | :alternative(on_entry, none) => merge(edit open, on_entry)
+    :alternative(_, some(left)) => merge(edit open, left)
     :parallel(start, set_aside) => open.end_parallel(start, set_aside)
   }
 }

@@ -12,8 +12,8 @@ pub type Outcome = answered | unanswered | maybe_unanswered
 pub type BlockKind = optional | alternative | parallel
 
 // Says which calls a step closes, by how many steps before it each one stands. These are distances
-// and not positions, so that two repeats of an exchange are equal. There are several if each branch
-// of an alternative made the call.
+// and not positions, so that two repeats of an exchange are equal. There are several if the ways
+// through the blocks made different calls.
 pub type CallsBack = List<Int>
 
 pub type Step =

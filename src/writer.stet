@@ -193,7 +193,8 @@ pub fn Writer.begin_optional(edit self, condition: Str) {
 }
 
 // Begins a block in which exactly one branch happens. Each starts from the calls that are open now,
-// and all have to leave the same calls open.
+// and all have to leave the same calls open. If it ends with just one branch, it may be skipped,
+// and is held to an optional block's rule.
 pub fn Writer.begin_alternative(edit self, condition: Str) {
   claim @steps == old @steps + [:begin(:alternative, condition)]
   claim identical(@blocks, old @blocks + [:alternative(old @open, none)])
