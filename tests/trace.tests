@@ -1,6 +1,6 @@
 import json
 import random
-import seqdiagram { CallKey, TraceError, Writer }
+import seqdiagram { CallKey, Loop, Message, Step, TraceError, Writer }
 import ./helpers { outcomes }
 import ./scripts { perform, random_actions }
 
@@ -41,6 +41,37 @@ test "ids that are too large for an Int stay apart" {
   expect outcomes(writer.finish()) == [:answered, :unanswered]
 }
 
+test "a label that's a number is the same as that text in quotes" {
+  call = `{"kind":"call","from":"Web","to":"Shop","label":"GET /cart"}`
+  var writer = Writer.new()
+  writer.add_trace(
+    [
+      call,
+      `{"kind":"reply","from":"Shop","to":"Web","label":200}`,
+      call,
+      `{"kind":"reply","from":"Shop","to":"Web","label":"200"}`,
+    ].join("\n")
+  )
+
+  diagram = writer.finish().fold_loops()
+  expect diagram.items is [:repeat(Loop { count: 2, .. })]
+  expect diagram.to_mermaid().count("p2-->>p1: 200\n") == 1
+}
+
+fn call_labelled(value: Str) -> Text {
+  `{"kind": "call", "from": "A", "to": "B", "label": ` + value + "}\n"
+}
+
+test "such a label is kept as it was written, and any other that isn't text is refused" {
+  numbers: List<Text> = ["1.50", "-0", "1e3", "12345678901234567890"]
+  other = each("true", "false", "[200]", `{"status": 200}`)
+  lines = numbers.map(number => call_labelled(number)).join("") + call_labelled(other)
+  var writer = Writer.new()
+  expect writer.add_trace(lines) fails TraceError { line_number: 5, problem: :malformed(_) }
+  expect writer.finish().steps()
+    == numbers.map(label => Step.call(Message { from: "A", to: "B", label }, :unanswered))
+}
+
 test "the ids 7 and 7.0 differ" {
   var writer = Writer.new()
   writer.add_trace(`{"kind": "call", "from": "A", "to": "B", "id": 7}`)
@@ -72,6 +103,8 @@ test "a bad line is reported by its number, and only the lines before it are add
     (`{"kind": "shout", "from": "A", "to": "B"}`, `"kind": must be call, reply or give_up`),
     (`{"kind": "call", "from": "A"}`, `"to": is needed`),
     (`{"kind": "call", "from": "A", "to": "B", "id": true}`, `"id": must be a string`),
+    (`{"kind": "call", "from": 1, "to": "B"}`, `"from": must be a string`),
+    (`{"kind": "call", "from": "A", "to": 2}`, `"to": must be a string`),
     (`A -> B`, `must be JSON, but has a syntax error at byte 0`),
   )
 
