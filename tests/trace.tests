@@ -72,6 +72,28 @@ test "such a label is kept as it was written, and any other that isn't text is r
     == numbers.map(label => Step.call(Message { from: "A", to: "B", label }, :unanswered))
 }
 
+test "every form of number is read as it was written, as a label or an id of any message" {
+  number = [
+    each("", "-"),
+    each("0", "200", "9007199254740993", "123456789012345678901234567890123456789012"),
+    each("", ".0", ".50", ".000000000000000000001"),
+    each("", "e3", "E+03", "e-0", "e999", "e-999"),
+  ].join("")
+
+  var recorded = Writer.new(), by_hand = Writer.new()
+  for kind in ["call", "call", "call", "reply", "give_up"] {
+    fields = "\"kind\": \"{kind}\", \"from\": \"A\", \"to\": \"A\""
+    recorded.add_trace("\{{fields}, \"label\": {number} , \"id\":{number}}")
+  }
+
+  recorded.reply("A", "A", "by hand", id: number)
+  for _ in 0..3 { by_hand.call("A", "A", number) }
+  by_hand.reply("A", "A", number)
+  by_hand.give_up("A", "A", number)
+  by_hand.reply("A", "A", "by hand")
+  expect recorded.finish() == by_hand.finish()
+}
+
 test "the ids 7 and 7.0 differ" {
   var writer = Writer.new()
   writer.add_trace(`{"kind": "call", "from": "A", "to": "B", "id": 7}`)
