@@ -74,8 +74,8 @@ optional, and other fields are skipped. Give ids if replies can come out of orde
     {"kind": "call", "from": "Shop", "to": "Bank", "label": "charge", "id": 1}
     {"kind": "reply", "from": "Bank", "to": "Shop", "label": "accepted", "id": 1}
 
-An id that's a number is read as the text that it was written with. So `7` and `"7"` are the same,
-and `7` and `7.0` differ.
+A label or an id may be a number, which is read as the text that it was written with. So `200` and
+`"200"` are the same, and the ids `7` and `7.0` differ. `from` and `to` have to be strings.
 
 A bad line fails with a `TraceError` that has its number. The lines before it stay added. A line with
 `NaN` or a duplicate key is refused, even if that's in a field that would be skipped. Only objects

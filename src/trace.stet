@@ -31,14 +31,14 @@ pub fn parse_entry(line: Str) -> Entry fails json.Error {
     kind: fields.at("kind").decode<EntryKind>(),
     from: fields.at("from").text(),
     to: fields.at("to").text(),
-    label: fields.at("label").opt_text() else "",
-    // A number is kept as it was written, since an id may be too large for an Int.
-    id: if fields.member("id") is :number(digits) {
-      copy digits
-    } else {
-      fields.at("id").opt_text()
-    },
+    label: text_or_number(fields, "label") else "",
+    id: text_or_number(fields, "id"),
   }
+}
+
+// A number is kept as it was written, since converting it could round it or change how it looks.
+fn text_or_number(fields: json.Doc, name: Str) -> Text? fails json.Error {
+  if fields.member(name) is :number(digits) { copy digits } else { fields.at(name).opt_text() }
 }
 
 // Whether a step is of the entry's kind, and has its message.

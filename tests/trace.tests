@@ -125,6 +125,7 @@ test "a bad line is reported by its number, and only the lines before it are add
     (`{"kind": "shout", "from": "A", "to": "B"}`, `"kind": must be call, reply or give_up`),
     (`{"kind": "call", "from": "A"}`, `"to": is needed`),
     (`{"kind": "call", "from": "A", "to": "B", "id": true}`, `"id": must be a string`),
+    (`{"kind": "call", "from": "A", "to": "B", "label": true}`, `"label": must be a string`),
     (`{"kind": "call", "from": 1, "to": "B"}`, `"from": must be a string`),
     (`{"kind": "call", "from": "A", "to": 2}`, `"to": must be a string`),
     (`A -> B`, `must be JSON, but has a syntax error at byte 0`),
