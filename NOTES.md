@@ -11,6 +11,8 @@
 5. A refused step leaves my diagram as it was.
 6. A loop holds whole exchanges. It never parts a call from its reply, or cuts a block in two.
 7. No name or label can add a statement to the description, or push the drawing out of line.
+8. The text of an error is one line with no control character, whatever the names, the ids or the
+   trace hold.
 
 ## Other rules
 - The description is Mermaid's, and a trace is JSON Lines.
@@ -30,5 +32,6 @@
 - Two repeats are enough for a loop, and a lone note or unanswered call counts as an exchange.
 - Folding reads from the top, and takes the repeat that covers the most steps from each point.
 - A loop's body is drawn as it is the first time round.
-- A control character is spelled out, as in `\u{1b}`. In a drawing, a line break in a name or in a
-  block's label is a space.
+- A control character is spelled out, as in `\u{1b}`, in both outputs and in errors. So is a line
+  separator, a text direction mark, and the backslash of text that already looks spelled out.
+- In a drawing, a line break in a name or in a block's label is a space.

@@ -81,6 +81,10 @@ A bad line fails with a `TraceError` that has its number. The lines before it st
 `NaN` or a duplicate key is refused, even if that's in a field that would be skipped. Only objects
 that are nested over 100 deep aren't searched for duplicate keys.
 
+The text of a `Refusal` or a `TraceError` is one line that's safe to print. Each control character or
+line break in it is spelled out, as in `\u{1b}`. The names and the id in its `CallKey` are just as
+they were given.
+
 ## Using a diagram
 | Call on a `Diagram` | What it returns |
 |-|-|
@@ -146,5 +150,7 @@ than give a wrong answer. That the checks always pass is only tested.
 - That every repeat is found. Folding is compared with a search that tries everything.
 - Both outputs. They're read back, and with their loops expanded have to show every step and mark.
   Awkward text is tried in every place that takes text.
+- That an error's text is one line with no control character. It's tried on generated errors, and with
+  each control character in every name and id, and at every place in a trace's line.
 - Active periods, the order of the participants, and that nothing panics.
 - The description is checked against expected text, but hasn't been run through Mermaid itself.

@@ -1,8 +1,8 @@
 // What a diagram shows, from top to bottom. Both outputs are written from this.
 
-import error
 import ./activity { Activity, Change }
 import ./loops { Item }
+import ./spelling { spell_out }
 import ./steps { BlockKind, Message, Note, Outcome, Step }
 
 // `changes` says whose activity the figure changes. A loop's body is followed just once, which
@@ -75,6 +75,4 @@ fn with_mark(label: Str, mark: Str) -> Text {
 }
 
 // Splits a name or a label into lines, and spells out control characters, as in \u{1b}.
-pub fn printable_lines(text: Str) -> List<Text> {
-  text.lines().map(line => error.printable(line, max_bytes: Int.max_value()))
-}
+pub fn printable_lines(text: Str) -> List<Text> { text.lines().map(line => spell_out(line)) }

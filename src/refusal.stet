@@ -1,6 +1,7 @@
 import ./open_calls { CallKey }
+import ./spelling { spell_out }
 
-// Why a Writer refused a step.
+// Why a Writer refused a step. Its text is safe to print, and its key is just as it was given.
 pub type Refusal =
   | no_open_call(CallKey)
   // Such a call would be open after one branch, and not after another.
@@ -24,5 +25,5 @@ Refusal is Shown {
 
 fn describe(key: CallKey) -> Text {
   route = "from {key.caller} to {key.callee}"
-  if key.id is some(id) { "{route} with the id {id}" } else { route }
+  spell_out(if key.id is some(id) { "{route} with the id {id}" } else { route })
 }

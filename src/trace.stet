@@ -2,6 +2,7 @@
 
 import json { Json }
 import ./refusal { Refusal }
+import ./spelling { spell_out }
 import ./steps { Message, Step }
 
 pub type EntryKind = call | reply | give_up
@@ -18,7 +19,7 @@ pub type TraceProblem = malformed(Text) | refused(Refusal)
 TraceError is Shown {
   fn text(self) -> Text {
     match @problem {
-      :malformed(reason) => "line {@line_number}: {reason}"
+      :malformed(reason) => "line {@line_number}: {spell_out(reason)}"
       :refused(refusal) => "line {@line_number}: {refusal}"
     }
   }
