@@ -271,7 +271,8 @@ pub fn Writer.end(edit self) fails Refusal {
     every name: Text { @open.keeps_active(name) == left.keeps_active(name) }
   }
 
-  // Whoever skips a block is still waiting for every call from before it, and has made no other.
+  // After a block that may be skipped, each call from before it is open on some way, and no more
+  // replies are accepted than if it was skipped.
   claim if succeeds
       and (old @blocks).last() is some(:optional(before) | :alternative(before, none)) {
     every key: CallKey {
