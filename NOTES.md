@@ -1,7 +1,8 @@
 # Notes
 
 ## Rules that must always hold
-1. Expanding the loops gives me back my messages, all of them, in order.
+1. Expanding the loops gives me back all my messages and notes in order, each with exactly the text
+   that I wrote.
 2. A reply without an open call is refused, whichever way through the blocks leads to it. Skipping an
    optional block, or an alternative with one branch, is one of those ways.
 3. Every call that goes unanswered on some such way is marked, and no other call is.
@@ -13,6 +14,8 @@
 7. No name or label can add a statement to the description, or push the drawing out of line.
 8. The text of an error is one line with no control character, whatever the names, the ids or the
    trace hold.
+9. A loop never hides a difference. Whatever differs between its rounds is a value, and is shown in
+   braces. All else that it shows is true of every round.
 
 ## Other rules
 - The description is Mermaid's, and a trace is JSON Lines.
@@ -29,9 +32,16 @@
 - The newest open call is the one that was written last, so after a parallel block it's a later
   branch's. That's decided for each way through the blocks, and a reply is paired with the call of each.
 - Two exchanges are repeats if their participants, labels, pairing and marks are the same. Ids don't count.
+- A second way of folding also takes exchanges that are alike: they'd be repeats, but for the values in
+  the labels of their messages and in their notes. A block's label and a name hold no values.
+- Either way of folding starts from the expanded steps, and the other rules of folding hold for both.
+- A value is a word that begins with a digit, a hex word with a digit, a UUID, or a word straight after
+  a prefix that I give. Three digits that start a reply's label are a status code, and never a value.
+- A line in a loop shows the different values of each place, over the rounds of every loop around it.
+  If that list is over 24 characters, it shows their number.
 - Two repeats are enough for a loop, and a lone note or unanswered call counts as an exchange.
 - Folding reads from the top, and takes the repeat that covers the most steps from each point.
-- A loop's body is drawn as it is the first time round.
+- In a loop, the lifelines show who is active the first time round.
 - A control character is spelled out, as in `\u{1b}`, in both outputs and in errors. So is a line
   separator, a text direction mark, and the backslash of text that already looks spelled out.
 - In a drawing, a line break in a name or in a block's label is a space.
