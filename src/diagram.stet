@@ -31,7 +31,16 @@ pub fn Diagram.fold_loops(self) -> Diagram {
   claim expanded(result.items) == expanded(@items) and result.participants == @participants
   claim has_whole_loops(result.items, expanded(@items))
 
-  Diagram { participants: @participants, items: loops.fold(@steps()) }
+  Diagram { participants: @participants, items: loops.fold(@steps(), :exact) }
+}
+
+// Folds as `fold_loops` does, but also takes exchanges that differ only in their values, such as
+// ids and amounts. A word that comes straight after one of the `prefixes` is a value too.
+pub fn Diagram.fold_alike(self, prefixes: [Str] = []) -> Diagram {
+  claim expanded(result.items) == expanded(@items) and result.participants == @participants
+  claim has_whole_loops(result.items, expanded(@items))
+
+  Diagram { participants: @participants, items: loops.fold(@steps(), :alike(prefixes)) }
 }
 
 // When each participant is working on a call, in the order that those periods start. Their

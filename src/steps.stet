@@ -27,6 +27,26 @@ pub type Step =
   | branch(BlockKind, Text)
   | end(BlockKind)
 
+// A message's label or a note's text. A block's steps have none, since their labels hold no values.
+pub fn text_of(step: Step) -> Str {
+  match step {
+    :call(message, _) | :reply(message, _) | :give_up(message, _) => message.label
+    :note(note) => note.text
+    :begin(_, _) | :branch(_, _) | :end(_) => ""
+  }
+}
+
+// The same step, with this text in place of the one that `text_of` gives.
+pub fn with_text(step: Step, text: Str) -> Step {
+  match step {
+    :call(message, outcome) => :call(Message { ..message, label: text }, outcome)
+    :reply(message, calls_back) => :reply(Message { ..message, label: text }, calls_back)
+    :give_up(message, calls_back) => :give_up(Message { ..message, label: text }, calls_back)
+    :note(note) => :note(Note { ..note, text })
+    :begin(_, _) | :branch(_, _) | :end(_) => step
+  }
+}
+
 // Whether a call from `caller` to `callee` stands at this position.
 pub spec fn is_call_at(steps: [Step], position: Int, caller: Text, callee: Text) -> Bool {
   0 <= position < steps.size

@@ -9,6 +9,8 @@ data Span { start: Int, end: Int }
 
 // A word that comes straight after one of the `prefixes` is a value, whatever it looks like.
 pub fn split(text: Str, is_reply: Bool, prefixes: [Str]) -> Parts {
+  from text
+
   var fixed = List<Str>(), values = List<Str>(), cut_to = 0
   for span in find_values(text, is_reply, prefixes) {
     fixed.push(text[cut_to..span.start])
