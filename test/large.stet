@@ -105,10 +105,75 @@ fn retries_in_every_branch(branches: Int) -> Diagram {
   writer.finish()
 }
 
+// Pages of 40 orders each, in which every call has its own UUID and every reply its own time.
+fn pages_of_orders(pages: Int) -> Diagram {
+  var writer = Writer.new()
+  for page in 0..pages {
+    writer.call("web", "shop", "GET /users/user{page}/orders?page={page}")
+    for order in 40 * page..40 * (page + 1) {
+      writer.call("shop", "stock", "GET /item/550e8400-abcd-41d4-a716-{order.hex(12)}?depth=2")
+      writer.reply("stock", "shop", "200 item {order} in {order}.5ms")
+    }
+
+    writer.reply("shop", "web", "200")
+  }
+
+  writer.finish()
+}
+
+// The labels are alike where the kinds are the same, and no two have the same value.
+fn with_own_values(kinds: [Int]) -> Diagram {
+  var writer = Writer.new()
+  for at, kind in kinds {
+    writer.call("web", "shop", "kind{kind} {at}")
+    writer.reply("shop", "web", "ok {at}")
+  }
+
+  writer.finish()
+}
+
+// Each loop holds two rounds of another, and a note.
+fn add_nested_rounds(edit writer: Writer, edit notes: Int, depth: Int) {
+  decreases depth
+
+  if depth > 0 {
+    // allow(deep-input): the notes double at each level, so there are few levels
+    for _ in 0..2 { add_nested_rounds(edit writer, edit notes, depth - 1) }
+  }
+
+  writer.note("A", "level{depth} {notes}")
+  notes += 1
+}
+
+fn deep_loops(depth: Int) -> Diagram {
+  var writer = Writer.new(), notes = 0
+  add_nested_rounds(edit writer, edit notes, depth)
+  writer.finish()
+}
+
+fn long_notes(values: Int) -> Diagram {
+  var writer = Writer.new()
+  for round in 0..2 { writer.note("A", "{round} ".repeat(values)) }
+  writer.finish()
+}
+
 fn run<E>(name: Str, expected_items: Int?, make: fn() -> Diagram fails E) {
+  run_with(name, expected_items, make, diagram => diagram.fold_loops())
+}
+
+fn run_alike<E>(name: Str, expected_items: Int?, make: fn() -> Diagram fails E) {
+  run_with("with values, {name}", expected_items, make, diagram => diagram.fold_alike(["/users/"]))
+}
+
+fn run_with<E>(
+  name: Str,
+  expected_items: Int?,
+  make: fn() -> Diagram fails E,
+  fold: fn(Diagram) -> Diagram,
+) {
   start = Clock.monotonic()
   diagram = make()
-  folded = diagram.fold_loops()
+  folded = fold(diagram)
   steps = diagram.steps()
   if folded.steps() != steps { panic("the loops don't expand to the original") }
   if expected_items is some(count) and folded.items.size != count { panic("it folded wrongly") }
@@ -132,4 +197,13 @@ fn main() {
   run("trace in a parallel branch", 3, () => trace_in_parallel_branch(exchanges))
   run("wide parallel block", none, () => wide_parallel_block(100_000))
   run("retries in every branch", none, () => retries_in_every_branch(500))
+
+  run_alike("no id differs", 1, () => from_trace(List.filled(exchanges, 1000)))
+  run_alike("every id differs", 1, () => from_trace(List.filled_by(exchanges, n => n)))
+  run_alike("pages of orders", 1, () => pages_of_orders(6100))
+  run_alike("no repeats", 2 * exchanges, () => with_own_values(List.filled_by(exchanges, n => n)))
+  run_alike("random", none, () => with_own_values(List.filled_by(exchanges, _ => rng.below(3))))
+  run_alike("overlapping repeats", none, () => with_own_values(fibonacci_word(exchanges)))
+  run_alike("deep loops", 2, () => deep_loops(18))
+  run_alike("long notes", 1, () => long_notes(500_000))
 }

@@ -1,4 +1,4 @@
-import seqdiagram { Diagram, Outcome, Writer }
+import seqdiagram { Diagram, Outcome, Step, Writer }
 
 // The outcome of each call, in order.
 pub fn outcomes(diagram: Diagram) -> List<Outcome> {
@@ -15,6 +15,28 @@ pub fn pairing(diagram: Diagram) -> List<List<Int>> {
   }
 
   closed
+}
+
+// Whether these steps part no call from what closes it, and cut no block.
+pub fn is_whole(steps: [Step], start: Int, end: Int) -> Bool {
+  var depth = 0
+  for position, step in steps {
+    is_inside = start <= position < end
+    match step {
+      :reply(_, calls_back) | :give_up(_, calls_back) => {
+        if calls_back.any(back => (start <= position - back < end) != is_inside) { return false }
+      }
+      :begin(_, _) => if is_inside { depth += 1 }
+      :branch(_, _) => if is_inside and depth == 0 { return false }
+      :end(_) => if is_inside {
+        if depth == 0 { return false }
+        depth -= 1
+      }
+      :call(_, _) | :note(_) => {}
+    }
+  }
+
+  depth == 0
 }
 
 // A diagram with every kind of step, and a loop.

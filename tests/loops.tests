@@ -1,6 +1,7 @@
 import random
 import seqdiagram { Item, Step, Writer }
 import /src/wholeness { check_whole, find_last_closers }
+import ./helpers { is_whole }
 import ./scripts { nested_diagram, random_diagram }
 
 // Writes a step for each character. A lower-case letter is a call with that letter as its label and
@@ -80,27 +81,6 @@ test "a repeat stays out of the loop if one of its calls is closed later" {
   var writer = write("a[Aa|]a[Aa|]a[Aa|]")
   writer.give_up("client", "server", "!", id: "a")
   expect outline(writer.finish().fold_loops().items) == "(a[Aa|])x2 a[Aa|]!"
-}
-
-fn is_whole(steps: [Step], start: Int, end: Int) -> Bool {
-  var depth = 0
-  for position, step in steps {
-    is_inside = start <= position < end
-    match step {
-      :reply(_, calls_back) | :give_up(_, calls_back) => {
-        if calls_back.any(back => (start <= position - back < end) != is_inside) { return false }
-      }
-      :begin(_, _) => if is_inside { depth += 1 }
-      :branch(_, _) => if is_inside and depth == 0 { return false }
-      :end(_) => if is_inside {
-        if depth == 0 { return false }
-        depth -= 1
-      }
-      :call(_, _) | :note(_) => {}
-    }
-  }
-
-  depth == 0
 }
 
 // Folds by trying every size of exchange at every step.

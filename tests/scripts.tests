@@ -146,14 +146,16 @@ fn Script.restore(edit self, target: Map<Route, Int>) {
   }
 }
 
-// Returns whether the writer accepted the action.
-pub fn perform(edit writer: Writer, action: Action) -> Bool {
+// Returns whether the writer accepted the action. A message or a note gets the text of `form`, with
+// a word for its kind in place of the *.
+pub fn perform(edit writer: Writer, action: Action, form: Str = "*") -> Bool {
   {
     match action {
-      :call(route) => writer.call(route.caller, route.callee, "ask", route.id)
-      :reply(route) => writer.reply(route.callee, route.caller, "tell", route.id)
-      :give_up(route) => writer.give_up(route.caller, route.callee, "late", route.id)
-      :note(name) => writer.note(name, "hm")
+      :call(route) => writer.call(route.caller, route.callee, form.replace("*", "ask"), route.id)
+      :reply(route) => writer.reply(route.callee, route.caller, form.replace("*", "tell"), route.id)
+      :give_up(route) =>
+        writer.give_up(route.caller, route.callee, form.replace("*", "late"), route.id)
+      :note(name) => writer.note(name, form.replace("*", "hm"))
       :begin(:optional) => writer.begin_optional("if")
       :begin(:alternative) => writer.begin_alternative("either")
       :begin(:parallel) => writer.begin_parallel("both")
@@ -195,4 +197,24 @@ pub fn nested_diagram(edit rng: Rng) -> Diagram {
   }
 
   writer.finish()
+}
+
+// Random actions that are done in rounds, and those rounds again. Each text has a random form.
+pub fn varied_diagram(edit rng: Rng, forms: [Text]) -> Diagram {
+  var actions = List<Action>()
+  for _ in 0..rng.between(1, 3) {
+    part = random_actions(edit rng, rng.between(1, 8))
+    for _ in 0..rng.between(1, 3) { actions.extend(part) }
+  }
+
+  var writer = Writer.new(), complete = Writer.new()
+  for _ in 0..rng.between(1, 3) {
+    for action in actions {
+      if not perform(edit writer, action, forms[rng.below(forms.size)]) { continue }
+      _ = writer.finish() catch :unclosed_block { continue }
+      complete = writer
+    }
+  }
+
+  complete.finish()
 }
