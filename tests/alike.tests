@@ -178,3 +178,12 @@ test "values are found before control characters are spelled out" {
   expect not has_loop(calls(["x\u{1b};7", "x\u{1c};07"]).fold_alike())
   expect not has_loop(calls(["x\u{1b};7", "x\u{1c};7"]).fold_alike())
 }
+
+test "awkward text around a list of values is shown as it is in any label" {
+  text = each("\n", "\r\n語", "\u{1b}", `\u{`, "\u{fe0f}\u{20e3}", "\u{600}", "\u{202e}", "%%", ";")
+  folded = calls(["{text}1{text}", "{text}2{text}"]).fold_alike()
+  expect folded.items is [:repeat(_)]
+
+  by_hand = calls([text + `{1, 2}` + text, text + `{1, 2}` + text]).fold_loops()
+  expect folded.to_mermaid() == by_hand.to_mermaid() and folded.to_drawing() == by_hand.to_drawing()
+}

@@ -3,7 +3,7 @@
 
 import random
 import seqdiagram { Diagram, Step, Writer }
-import ./scripts { nested_diagram, random_diagram }
+import ./scripts { nested_diagram, random_diagram, varied_diagram }
 
 fn line_of(step: Step) -> Text {
   match step {
@@ -80,9 +80,9 @@ fn read_drawing(drawing: Str) -> List<Text> {
       lines.push(text[3..].cut(']').0.replace("[", ""))
     } else if text.starts_with("+=") {
       lines.push("end")
-    } else if text == "hm" {
+    } else if text.starts_with("hm") {
       column = row.find_bytes(text) else panic("just seen")
-      lines.push("Note over {name_near(rows[1], column)}: {text}")
+      lines.push("Note over {name_near(rows[1], column + text.size / 2 - 1)}: {text}")
     } else if text.words().first() is some("ask" | "tell" | "late") {
       lines.push("{read_arrow(rows[1], rows[at + 1], rows[at + 2])}: {text}")
     }
@@ -144,4 +144,46 @@ test "a message with no label still shows its mark" {
   diagram = writer.finish()
   mark = each("(may go unanswered)", "(no reply)", "(unanswered)")
   expect diagram.to_mermaid().count(mark) == 1 and diagram.to_drawing().count(mark) == 1
+}
+
+// Whether a line that's shown is true of the one that was written. Outside braces they have to be
+// the same. Braces stand for one word, which they have to list unless they only give a number.
+fn is_true_of(shown: Str, written: Str) -> Bool {
+  var shown_left = shown, written_left = written
+  while shown_left.cut('{') is (fixed, some(after)) {
+    (list, rest) = after.cut('}')
+    from_value = written_left.strip_prefix(fixed) else return false
+    value = from_value.words().first() else return false
+    if not list.ends_with(" values") and not list.split_text(", ").has(value) { return false }
+    shown_left = rest else return false
+    written_left = from_value[value.size..]
+  }
+
+  shown_left == written_left
+}
+
+expect is_true_of(`ask {1, 2} of {9 values} x`, "ask 2 of 7 x")
+expect not is_true_of(each(`ask {1, 3} x`, `ask 1 x`, `ask {1, 2} y`, `ask {1, 2}`), "ask 2 x")
+
+test "a loop of exchanges that are alike hides no difference in either output" {
+  var rng = random.new(12), with_lists = 0, with_numbers = 0
+  for _ in 0..800 {
+    var forms: List<Text> = if rng.below(4) == 0 {
+      ["* 1 in v2", "* 1 in v3", "* 1 in 2 3"]
+    } else {
+      []
+    }
+
+    for _ in 0..rng.between(2, 12) { forms.push("* {rng.below(2)} in {rng.below(20)}ms") }
+    diagram = varied_diagram(edit rng, forms)
+    written = diagram.steps().map(line_of)
+    folded = diagram.fold_alike()
+    shown = expand_loops(read_description(folded.to_mermaid()))
+    expect shown == expand_loops(read_drawing(folded.to_drawing())) and shown.size == written.size
+    for at, line in shown { expect is_true_of(line, written[at]) }
+    if shown.any(line => line.contains("ms}")) { with_lists += 1 }
+    if shown.any(line => line.contains("values}")) { with_numbers += 1 }
+  }
+
+  expect with_lists > 100 and with_numbers > 50
 }
