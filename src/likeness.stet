@@ -24,6 +24,8 @@ pub fn blank_values(step: Step, prefixes: [Str]) -> Step {
 
 // The step that's shown for several that aren't all the same. It panics unless they're alike.
 pub fn merge_steps(steps: [Step], likeness: Likeness) -> Step {
+  claim every step in steps { with_text(result, text_of(step)) == step }
+
   :alike(prefixes) = likeness else panic("the search found a false repeat")
   shown = with_text(steps[0], summarize(steps.map(step => parts_of(step, prefixes))))
   if steps.any(step => with_text(shown, text_of(step)) != step) {

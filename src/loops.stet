@@ -100,53 +100,180 @@ pub fn fold(steps: [Step], likeness: Likeness) -> List<Item> {
       fold_rounds([steps], 1, steps.map(step => blank_values(step, prefixes)), likeness)
   }
 
+  proof later_texts_are_unused(whole.body, whole.own_texts, Map(), 0)
+  prove expanded_round(whole.body, whole.own_texts, 0) == steps
   take whole.body
+}
+
+// Whether each of the loop's rounds stands for the first `size` steps of that one of `rounds`.
+spec fn stands_for(folded: Loop, rounds: [[Step]], size: Int) -> Bool {
+  every round, steps in rounds {
+    0 <= size <= steps.size
+      and expanded_round(folded.body, folded.own_texts, round) == steps[..size]
+  }
 }
 
 // Makes a loop that stands for these rounds, and goes through `count` of them each time that it's
 // entered. To fold its body, this reads from the top, and at each step takes the longest repeat
 // that starts there. Repeats are looked for in `pattern`, which is a round without what may differ.
 fn fold_rounds(rounds: [[Step]], count: Int, pattern: [Step], likeness: Likeness) -> Loop {
+  proved require not rounds.is_empty() and every steps in rounds { steps.size == pattern.size }
+  claim result.count == count and (rounds.size > 1 or result.own_texts.is_empty())
+  claim stands_for(result, rounds, pattern.size)
+  claim has_whole_loops(result.body, rounds[0])
   decreases pattern.size
 
   first = rounds[0]
   repeats = longest_repeats(pattern)
   last_closers = find_last_closers(first)
-  var body = List<Item>(), own_texts = OwnTexts(), at = 0
+  var folded = Loop { count, body: [] }, at = 0
   while at < pattern.size {
+    invariant folded.count == count and stands_for(folded, rounds, at)
+    invariant every index, _ in folded.own_texts { index < folded.body.size and rounds.size > 1 }
+    invariant has_whole_loops(folded.body, first)
     decreases pattern.size - at
 
     if repeats[at] is some(repeat) {
-      // The search isn't proved, so its answer is checked. `merge_steps` checks that it repeats.
-      if repeat.size <= 0 or repeat.count < 2 { panic("the search found a false repeat") }
+      // The search isn't proved, so its answer is checked. `add_line` checks that it repeats.
+      end = at + repeat.size * repeat.count
+      if repeat.count < 2 or not (at < at + repeat.size < end <= pattern.size) {
+        panic("the search found a false repeat")
+      }
+
       if not check_rounds(first, last_closers, at, repeat) { panic("the search split an exchange") }
-      inner = cut_rounds(rounds, at, repeat)
-      body.push(:repeat(fold_rounds(inner, repeat.count, pattern[at..at + repeat.size], likeness)))
-      at += repeat.size * repeat.count
-    } else if rounds[1..].all(round => round[at] == first[at]) {
-      body.push(:step(first[at]))
-      at += 1
+      inner_rounds = cut_rounds(rounds, at, repeat)
+      inner = fold_rounds(inner_rounds, repeat.count, pattern[at..at + repeat.size], likeness)
+      prove every round, steps in rounds {
+        expanded_rounds(inner, round * repeat.count, repeat.count) == steps[at..end]
+      } by {
+        rounds_join_up(
+          inner,
+          inner_rounds,
+          round * repeat.count,
+          steps,
+          at,
+          repeat.size,
+          repeat.count,
+        )
+      }
+
+      proof texts_keep_size(folded.body, folded.own_texts, Map(), 0)
+      folded.body.push(:repeat(inner))
+      at = end
     } else {
-      line = rounds.map(round => round[at])
-      own_texts[body.size] = line.map(step => copy text_of(step))
-      body.push(:step(merge_steps(line, likeness)))
+      add_line(edit folded, rounds, at, likeness)
       at += 1
     }
   }
 
-  Loop { count, body, own_texts }
+  folded
+}
+
+// Adds the line that stands for the step at this position in each round.
+fn add_line(edit folded: Loop, rounds: [[Step]], at: Int, likeness: Likeness) {
+  proved require not rounds.is_empty() and every steps in rounds { at < steps.size }
+  proved require stands_for(folded, rounds, at)
+  proved require every index, _ in folded.own_texts { index < folded.body.size and rounds.size > 1 }
+  claim folded.count == old folded.count and stands_for(folded, rounds, at + 1)
+  claim folded.body.last() is some(:step(_))
+    and folded.body[..folded.body.size - 1] == old folded.body
+  claim every index, _ in folded.own_texts { index < folded.body.size and rounds.size > 1 }
+
+  if rounds[1..].all(steps => steps[at] == rounds[0][at]) {
+    return folded.body.push(:step(rounds[0][at]))
+  }
+
+  line = rounds.map(steps => steps[at])
+  folded.own_texts[folded.body.size] = line.map(step => copy text_of(step))
+  prove every round in 0..rounds.size {
+    expanded_round(folded.body, folded.own_texts, round)
+      == expanded_round(folded.body, old folded.own_texts, round)
+  } by {
+    later_texts_are_unused(folded.body, folded.own_texts, old folded.own_texts, round)
+  }
+
+  folded.body.push(:step(merge_steps(line, likeness)))
 }
 
 // The rounds of a repeat that stands at `start` in each of the `outer` rounds.
 fn cut_rounds(outer: [[Step]], start: Int, repeat: Repeat) -> List<[Step]> {
+  proved require repeat.count >= 2
+  claim result.size == outer.size * repeat.count
+  claim every steps in result { steps.size == repeat.size }
+  claim every round, steps in outer {
+    are_rounds_of(result, round * repeat.count, steps, start, repeat.size, repeat.count)
+  }
+
   var rounds = List<[Step]>()
-  for steps in outer {
+  for round, steps in outer {
+    invariant rounds.size == round * repeat.count
+    invariant every i in 0..round {
+      are_rounds_of(rounds, i * repeat.count, outer[i], start, repeat.size, repeat.count)
+    }
+
     for done in 0..repeat.count {
+      invariant rounds.size == round * repeat.count + done
+      invariant every i in 0..round {
+        are_rounds_of(rounds, i * repeat.count, outer[i], start, repeat.size, repeat.count)
+      }
+
+      invariant are_rounds_of(rounds, round * repeat.count, steps, start, repeat.size, done)
+
       rounds.push(steps[start + done * repeat.size..start + (done + 1) * repeat.size])
     }
   }
 
   rounds
+}
+
+spec fn are_rounds_of(
+  rounds: [[Step]],
+  first: Int,
+  steps: [Step],
+  start: Int,
+  size: Int,
+  count: Int,
+) -> Bool {
+  0 <= first and first + count <= rounds.size and every done in 0..count {
+    0 <= start + done * size <= start + (done + 1) * size <= steps.size
+      and rounds[first + done] == steps[start + done * size..start + (done + 1) * size]
+  }
+}
+
+proof fn rounds_join_up(
+  folded: Loop,
+  rounds: [[Step]],
+  first: Int,
+  steps: [Step],
+  start: Int,
+  size: Int,
+  count: Int,
+) {
+  require stands_for(folded, rounds, size)
+    and are_rounds_of(rounds, first, steps, start, size, count)
+  require count >= 0 and size >= 0 and 0 <= start <= start + size * count <= steps.size
+  claim expanded_rounds(folded, first, count) == steps[start..start + size * count]
+
+  if count > 0 {
+    rounds_join_up(folded, rounds, first, steps, start, size, count - 1)
+  }
+}
+
+proof fn later_texts_are_unused(body: [Item], some_texts: OwnTexts, others: OwnTexts, round: Int) {
+  require every index in 0..body.size { some_texts.get(index) == others.get(index) }
+  claim expanded_round(body, some_texts, round) == expanded_round(body, others, round)
+
+  if body.size > 0 {
+    later_texts_are_unused(body[..body.size - 1], some_texts, others, round)
+  }
+}
+
+proof fn texts_keep_size(body: [Item], some_texts: OwnTexts, others: OwnTexts, round: Int) {
+  claim expanded_round(body, some_texts, round).size == expanded_round(body, others, round).size
+
+  if body.size > 0 {
+    texts_keep_size(body[..body.size - 1], some_texts, others, round)
+  }
 }
 
 fn check_rounds(steps: [Step], last_closers: [Int], start: Int, repeat: Repeat) -> Bool {
