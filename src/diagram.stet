@@ -1,7 +1,7 @@
 import ./activity { Period }
 import ./drawing
 import ./figures { list_figures }
-import ./loops { Item, expanded, has_whole_loops }
+import ./loops { Item, expanded, has_whole_loops, hides_nothing }
 import ./mermaid
 import ./steps { Step, is_paired }
 
@@ -30,6 +30,7 @@ pub fn Diagram.steps(self) -> List<Step> {
 pub fn Diagram.fold_loops(self) -> Diagram {
   claim expanded(result.items) == expanded(@items) and result.participants == @participants
   claim has_whole_loops(result.items, expanded(@items))
+  claim hides_nothing(result.items, Map(), :exact)
 
   Diagram { participants: @participants, items: loops.fold(@steps(), :exact) }
 }
@@ -39,6 +40,7 @@ pub fn Diagram.fold_loops(self) -> Diagram {
 pub fn Diagram.fold_alike(self, prefixes: [Str] = []) -> Diagram {
   claim expanded(result.items) == expanded(@items) and result.participants == @participants
   claim has_whole_loops(result.items, expanded(@items))
+  claim hides_nothing(result.items, Map(), :alike(prefixes))
 
   Diagram { participants: @participants, items: loops.fold(@steps(), :alike(prefixes)) }
 }

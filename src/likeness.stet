@@ -1,7 +1,7 @@
 // Says which steps one line of a loop may stand for, and what that line shows.
 
 import ./steps { Step, text_of, with_text }
-import ./summary { summarize }
+import ./summary { is_true_of, summarize }
 import ./values { Parts, split }
 
 // How close the rounds of a loop have to be. Those that are `alike` may differ in their values,
@@ -22,9 +22,17 @@ pub fn blank_values(step: Step, prefixes: [Str]) -> Step {
   with_text(step, blanked)
 }
 
+// Whether a line that shows this step hides nothing of one with the text `own`.
+pub spec fn may_stand_for(shown: Step, own: Text, likeness: Likeness) -> Bool {
+  likeness is :alike(prefixes)
+    and split(own, shown is :reply(_, _), prefixes) returns _
+    and is_true_of(text_of(shown).bytes, split(own, shown is :reply(_, _), prefixes))
+}
+
 // The step that's shown for several that aren't all the same. It panics unless they're alike.
 pub fn merge_steps(steps: [Step], likeness: Likeness) -> Step {
   claim every step in steps { with_text(result, text_of(step)) == step }
+  claim every step in steps { may_stand_for(result, text_of(step), likeness) }
 
   :alike(prefixes) = likeness else panic("the search found a false repeat")
   shown = with_text(steps[0], summarize(steps.map(step => parts_of(step, prefixes))))

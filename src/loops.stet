@@ -1,7 +1,7 @@
 // Folds repeats into counted loops, and expands them again.
 
 import ./exchanges { Repeat, longest_repeats }
-import ./likeness { Likeness, blank_values, merge_steps }
+import ./likeness { Likeness, blank_values, may_stand_for, merge_steps }
 import ./steps { Step, text_of, with_text }
 import ./wholeness { bounds_closers, check_whole, find_last_closers, is_whole }
 
@@ -62,6 +62,19 @@ spec fn has_whole_rounds(steps: [Step], start: Int, size: Int, count: Int) -> Bo
   }
 }
 
+// Whether each line, in loops at any depth, is true of all the texts that it stands for. If the
+// likeness is exact, no line may stand for any text but the one that it shows.
+pub spec fn hides_nothing(body: [Item], own_texts: OwnTexts, likeness: Likeness) -> Bool {
+  every index, item in body {
+    match item {
+      :step(shown) => if own_texts.get(index) is some(texts) {
+        every own in texts { may_stand_for(shown, own, likeness) }
+      }
+      :repeat(repeat) => hides_nothing(repeat.body, repeat.own_texts, likeness)
+    }
+  }
+}
+
 pub fn expand(items: [Item]) -> List<Step> {
   claim result == expanded(items)
 
@@ -92,6 +105,7 @@ fn add_round(edit steps: List<Step>, body: [Item], own_texts: OwnTexts, round: I
 pub fn fold(steps: [Step], likeness: Likeness) -> List<Item> {
   claim expanded(result) == steps
   claim has_whole_loops(result, steps)
+  claim hides_nothing(result, Map(), likeness)
 
   // The whole diagram is folded as the only round of a loop.
   whole = match likeness {
@@ -121,6 +135,7 @@ fn fold_rounds(rounds: [[Step]], count: Int, pattern: [Step], likeness: Likeness
   claim result.count == count and (rounds.size > 1 or result.own_texts.is_empty())
   claim stands_for(result, rounds, pattern.size)
   claim has_whole_loops(result.body, rounds[0])
+  claim hides_nothing(result.body, result.own_texts, likeness)
   decreases pattern.size
 
   first = rounds[0]
@@ -131,6 +146,7 @@ fn fold_rounds(rounds: [[Step]], count: Int, pattern: [Step], likeness: Likeness
     invariant folded.count == count and stands_for(folded, rounds, at)
     invariant every index, _ in folded.own_texts { index < folded.body.size and rounds.size > 1 }
     invariant has_whole_loops(folded.body, first)
+    invariant hides_nothing(folded.body, folded.own_texts, likeness)
     decreases pattern.size - at
 
     if repeats[at] is some(repeat) {
@@ -173,8 +189,10 @@ fn fold_rounds(rounds: [[Step]], count: Int, pattern: [Step], likeness: Likeness
 fn add_line(edit folded: Loop, rounds: [[Step]], at: Int, likeness: Likeness) {
   proved require not rounds.is_empty() and every steps in rounds { at < steps.size }
   proved require stands_for(folded, rounds, at)
+  proved require hides_nothing(folded.body, folded.own_texts, likeness)
   proved require every index, _ in folded.own_texts { index < folded.body.size and rounds.size > 1 }
   claim folded.count == old folded.count and stands_for(folded, rounds, at + 1)
+  claim hides_nothing(folded.body, folded.own_texts, likeness)
   claim folded.body.last() is some(:step(_))
     and folded.body[..folded.body.size - 1] == old folded.body
   claim every index, _ in folded.own_texts { index < folded.body.size and rounds.size > 1 }

@@ -47,6 +47,16 @@ pub fn with_text(step: Step, text: Str) -> Step {
   }
 }
 
+// The claims about loops rely on these two, so they're held to changing the text and nothing else.
+pub proof fn only_the_text_changes(step: Step, text: Str) {
+  claim with_text(with_text(step, text), text_of(step)) == step
+  claim if step is :begin(_, _) | :branch(_, _) | :end(_) {
+    with_text(step, text) == step
+  } else {
+    text_of(with_text(step, text)) == text
+  }
+}
+
 // Whether a call from `caller` to `callee` stands at this position.
 pub spec fn is_call_at(steps: [Step], position: Int, caller: Text, callee: Text) -> Bool {
   0 <= position < steps.size

@@ -1,27 +1,60 @@
 // Writes the one text that a line in a loop shows for all of its rounds.
 
-import ./values { Parts }
+import ./values { Parts, interleaved, is_made_of }
 
 // A longer list of values is shown as their number. This counts the braces.
 const max_list_size = 24
 
+// Whether what's shown is this text's own fixed pieces, with either its own value or something in
+// braces at each place for a value.
+pub spec fn is_true_of(shown: [u8], text: Parts) -> Bool {
+  any places: [Str] {
+    is_made_of(shown, text.fixed, places)
+      and places.size == text.values.size
+      and every at, place in places { place == text.values[at] or is_in_braces(place) }
+  }
+}
+
+spec fn is_in_braces(text: Str) -> Bool { text.starts_with(`{`) and text.ends_with(`}`) }
+
 // The texts have to be alike, and there has to be at least one.
 pub fn summarize(texts: [Parts]) -> Text {
+  proved require every text in texts { text.fixed.size == text.values.size + 1 }
+  claim every text in texts { is_true_of(result.bytes, text) }
+
   fixed = texts[0].fixed
   if texts.any(text => text.fixed != fixed) { panic("the search found a false repeat") }
 
-  var shown: Text = fixed[0]
-  for place in 0..fixed.size - 1 {
-    shown.add(show_place(texts.map(text => text.values[place])))
-    shown.add(fixed[place + 1])
+  places = List.filled_by(fixed.size - 1, at => show_place(texts.map(text => text.values[at])))
+  fill_in(fixed, places.map(place => place[..]))
+}
+
+fn fill_in(fixed: [Str], fillings: [Str]) -> Text {
+  proved require fixed.size == fillings.size + 1
+  claim is_made_of(result.bytes, fixed, fillings)
+
+  var text = ""
+  for at, filling in fillings {
+    invariant text.bytes == interleaved(fixed[..at], fillings[..at])
+
+    text.add(fixed[at])
+    text.add(filling)
   }
 
-  shown
+  text.add(fixed[fillings.size])
+  text
 }
 
 fn show_place(values: [Str]) -> Text {
+  claim if every value in values { value == values[0] } {
+    result == values[0]
+  } else {
+    is_in_braces(result)
+  }
+
+  first = values[0]
+  if values.all(value => value == first) { return first }
   different = Set.of(values).keys()
-  if different.size == 1 { return values[0] }
 
   // Values are ASCII, so a size in bytes is one in characters.
   list = "\{{different.join(", ")}}"

@@ -5,14 +5,32 @@
 // A text that's cut at its values. There's a fixed piece before each value and after the last.
 pub data Parts { fixed: List<Str>, values: List<Str> }
 
+// Each of the fillings, after its fixed piece.
+pub spec fn interleaved(fixed: [Str], fillings: [Str]) -> [u8] {
+  piece = fixed.last() else return []
+  filling = fillings.last() else return []
+  interleaved(fixed[..fixed.size - 1], fillings[..fillings.size - 1]) + piece.bytes + filling.bytes
+}
+
+// Whether the text is these fixed pieces, with one of the fillings between each two.
+pub spec fn is_made_of(text: [u8], fixed: [Str], fillings: [Str]) -> Bool {
+  fixed.size == fillings.size + 1
+    and text == interleaved(fixed[..fillings.size], fillings) + fixed[fillings.size].bytes
+}
+
 data Span { start: Int, end: Int }
 
 // A word that comes straight after one of the `prefixes` is a value, whatever it looks like.
 pub fn split(text: Str, is_reply: Bool, prefixes: [Str]) -> Parts {
   from text
+  claim is_made_of(text.bytes, result.fixed, result.values)
 
   var fixed = List<Str>(), values = List<Str>(), cut_to = 0
   for span in find_values(text, is_reply, prefixes) {
+    invariant 0 <= cut_to <= text.size
+      and fixed.size == values.size
+      and interleaved(fixed, values) == text.bytes[..cut_to]
+
     fixed.push(text[cut_to..span.start])
     values.push(text[span.start..span.end])
     cut_to = span.end
