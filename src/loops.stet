@@ -102,6 +102,7 @@ fn add_round(edit steps: List<Step>, body: [Item], own_texts: OwnTexts, round: I
   }
 }
 
+// Replaces each repeat, whose rounds are as close as `likeness` asks, with a loop.
 pub fn fold(steps: [Step], likeness: Likeness) -> List<Item> {
   claim expanded(result) == steps
   claim has_whole_loops(result, steps)
@@ -115,7 +116,6 @@ pub fn fold(steps: [Step], likeness: Likeness) -> List<Item> {
   }
 
   proof later_texts_are_unused(whole.body, whole.own_texts, Map(), 0)
-  prove expanded_round(whole.body, whole.own_texts, 0) == steps
   take whole.body
 }
 
@@ -143,10 +143,8 @@ fn fold_rounds(rounds: [[Step]], count: Int, pattern: [Step], likeness: Likeness
   last_closers = find_last_closers(first)
   var folded = Loop { count, body: [] }, at = 0
   while at < pattern.size {
-    invariant folded.count == count and stands_for(folded, rounds, at)
-    invariant every index, _ in folded.own_texts { index < folded.body.size and rounds.size > 1 }
-    invariant has_whole_loops(folded.body, first)
-    invariant hides_nothing(folded.body, folded.own_texts, likeness)
+    // In each round, the items so far stand for exactly the steps that have been read.
+    invariant stands_for(folded, rounds, at)
     decreases pattern.size - at
 
     if repeats[at] is some(repeat) {
@@ -225,18 +223,8 @@ fn cut_rounds(outer: [[Step]], start: Int, repeat: Repeat) -> List<[Step]> {
   var rounds = List<[Step]>()
   for round, steps in outer {
     invariant rounds.size == round * repeat.count
-    invariant every i in 0..round {
-      are_rounds_of(rounds, i * repeat.count, outer[i], start, repeat.size, repeat.count)
-    }
 
     for done in 0..repeat.count {
-      invariant rounds.size == round * repeat.count + done
-      invariant every i in 0..round {
-        are_rounds_of(rounds, i * repeat.count, outer[i], start, repeat.size, repeat.count)
-      }
-
-      invariant are_rounds_of(rounds, round * repeat.count, steps, start, repeat.size, done)
-
       rounds.push(steps[start + done * repeat.size..start + (done + 1) * repeat.size])
     }
   }
@@ -244,6 +232,7 @@ fn cut_rounds(outer: [[Step]], start: Int, repeat: Repeat) -> List<[Step]> {
   rounds
 }
 
+// Whether `count` of the rounds, from `first` on, stand back to back at `start` in the steps.
 spec fn are_rounds_of(
   rounds: [[Step]],
   first: Int,

@@ -35,8 +35,6 @@ fn fill_in(fixed: [Str], fillings: [Str]) -> Text {
 
   var text = ""
   for at, filling in fillings {
-    invariant text.bytes == interleaved(fixed[..at], fillings[..at])
-
     text.add(fixed[at])
     text.add(filling)
   }

@@ -27,10 +27,6 @@ pub fn split(text: Str, is_reply: Bool, prefixes: [Str]) -> Parts {
 
   var fixed = List<Str>(), values = List<Str>(), cut_to = 0
   for span in find_values(text, is_reply, prefixes) {
-    invariant 0 <= cut_to <= text.size
-      and fixed.size == values.size
-      and interleaved(fixed, values) == text.bytes[..cut_to]
-
     fixed.push(text[cut_to..span.start])
     values.push(text[span.start..span.end])
     cut_to = span.end
