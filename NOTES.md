@@ -1,5 +1,12 @@
 # Notes
 
+## Open questions
+- Does rule 9 cover the lifelines? In a loop of unanswered calls, the callee is idle before the first
+  round and active before the later ones. Both ways of folding draw the first round, as exact folding
+  always has, so the rule is taken to be about the steps, their text and their marks.
+- Should braces in my own text be spelled out? A label that really holds `{1, 2}` looks like a list of
+  values. It's left as it is, since awkward text is to be spelled out as before.
+
 ## Rules that must always hold
 1. Expanding the loops gives me back all my messages and notes in order, each with exactly the text
    that I wrote.

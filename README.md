@@ -89,6 +89,7 @@ they were given.
 | Call on a `Diagram` | What it returns |
 |-|-|
 | `fold_loops()` | The diagram with each back-to-back repeat of an exchange replaced by a loop. Loops can nest. |
+| `fold_alike(prefixes = [])` | The same, but the exchanges of a loop may differ in their values, such as ids. See below. |
 | `to_drawing()` | A plain text drawing, for a fixed-width font. |
 | `to_mermaid()` | A line-based description, in Mermaid's `sequenceDiagram` syntax. |
 | `steps()` | Every step in order, with the loops expanded. |
@@ -98,8 +99,8 @@ they were given.
 A call that gets no reply is marked `(unanswered)`, and its arrow ends in a cross. One that gets a
 reply in only some branches is marked `(may go unanswered)`.
 
-Reading, folding and writing out 500,000 messages takes about two seconds, in about 300 MB. Three
-uses of blocks cost much more as they grow:
+Reading, folding and writing out 500,000 messages takes about two seconds, in about 300 MB, or 450 MB
+with `fold_alike`. Three uses of blocks cost much more as they grow:
 - Each branch takes time for each call that's open at it. If each of 5,000 alternatives has one more
   call open, with an id of its own, they take five seconds, and 10,000 take over twenty. `give_up`
   closes a call that will never be answered.
@@ -107,6 +108,86 @@ uses of blocks cost much more as they grow:
   earlier tries. 5,000 such blocks take 400 MB, and 10,000 take 1.5 GB.
 - If many branches of one parallel block may each answer and repeat the same call, with no ids, the
   time grows with the cube of their number. 500 take half a second, and 2,000 nearly a minute.
+
+## Folding exchanges that differ only in their values
+A recorded trace seldom repeats exactly, since its labels hold ids. `fold_alike` folds it anyway, and
+loses nothing: `steps()` and `active_periods()` stay as they were. Either way of folding can be applied
+to a folded diagram, and starts from its expanded steps.
+
+```stet
+import docs/seqdiagram { Writer }
+
+const recorded = `
+  {"kind": "call", "from": "Shop", "to": "Stock", "label": "GET /users/ann/items/17?n=5"}
+  {"kind": "reply", "from": "Stock", "to": "Shop", "label": "200 in 8ms"}
+  {"kind": "call", "from": "Shop", "to": "Stock", "label": "GET /users/bob/items/18?n=5"}
+  {"kind": "reply", "from": "Stock", "to": "Shop", "label": "200 in 11ms"}
+  {"kind": "call", "from": "Shop", "to": "Stock", "label": "GET /users/ann/items/19?n=5"}
+  {"kind": "reply", "from": "Stock", "to": "Shop", "label": "200 in 8ms"}
+  {"kind": "call", "from": "Shop", "to": "Stock", "label": "GET /users/eve/items/20?n=5"}
+  {"kind": "reply", "from": "Stock", "to": "Shop", "label": "503 in 900ms"}
+  `
+
+fn main() {
+  var writer = Writer.new()
+  writer.add_trace(recorded)
+  Console.print(writer.finish().fold_alike(["/users/"]).to_drawing())
+}
+```
+```text
+  +------+                                       +-------+
+  | Shop |                                       | Stock |
+  +------+                                       +-------+
++= loop [3 times] ===================================|=====+
+:     | GET /users/{ann, bob}/items/{17, 18, 19}?n=5 |     :
+:     |--------------------------------------------->#     :
+:     |                           200 in {8ms, 11ms} #     :
+:     |<- - - - - - - - - - - - - - - - - - - - - - -#     :
++=====|==============================================|=====+
+      | GET /users/eve/items/20?n=5                  |
+      |--------------------------------------------->#
+      |                                 503 in 900ms #
+      |<- - - - - - - - - - - - - - - - - - - - - - -#
+  +------+                                       +-------+
+  | Shop |                                       | Stock |
+  +------+                                       +-------+
+```
+
+**Values** are found in the labels of calls, replies and give-ups, and in notes, in the text as you gave
+it. A *word* is a longest run of ASCII letters, digits, and dots that stand between two digits. These
+are values:
+- A word that begins with a digit, such as `17`, `12.50` or `8ms`.
+- A word that has a digit, and no letters but a to f in either case, such as `f3a9`. `v2` isn't one.
+- A UUID, which is five words of 8, 4, 4, 4 and 12 hex digits, joined by hyphens. It's one value.
+- A word that comes straight after one of your `prefixes`, such as `/users/` or `cus_`. They're matched
+  exactly, anywhere in the text, and an empty one is ignored.
+
+But a word of exactly three digits at the very start of a reply's label is a status code, and never a
+value. That keeps a failure from being folded in with the successes.
+
+Two texts are *alike* if they have values at the same places, and all the rest is the same. Only such
+texts may differ between a loop's rounds. Participants, blocks' labels, pairing and marks may not.
+
+**What the rules miss.** No rule can tell every id from every name.
+- An id that begins with a letter, such as `ann`, `x7Qk` or `deadbeef`, needs a prefix, unless it's hex
+  and has a digit. So a long list of random ids can be broken by the odd one that doesn't qualify.
+- A prefix covers one word, and has to end where the word begins. So `/users/` finds only `ann` in
+  `/users/ann-lee` and `jos` in `/users/josé`, and `cus` finds nothing in `cusAnn`.
+- A sign isn't part of a value, and a comma parts two. So `-5` isn't like `5`, nor `1,200` like `900`.
+- Some names pass for values, such as `2fa`, `e2e` and `ec2`. They're still shown if they differ.
+- A status code anywhere else is a value, so `status 503` is folded with `status 200`. And a count that
+  starts a reply is taken for a status code if it has three digits, so `250 rows` isn't like `25 rows`.
+
+**What's shown.** A line in a loop stands for one step in each round of every loop around it. Where
+those all have the same value, it's shown plainly. Otherwise the different values are listed once each,
+in the order that they first occur, as in `{17, 18, 19}`. They're compared as text, so `7` and `07`
+differ. If that list would be over 24 characters, braces included, their number is shown, as in
+`{40 values}`. Braces that you wrote yourself are shown as they are, so they can look like a list.
+
+**For an output of your own,** the steps in a `Loop`'s `body` have the text that's shown. If the step at
+`body[i]` stands for texts that differ, `own_texts.get(i)` has them: one for each round of every loop
+around it, in order. So in a loop of 3 inside a loop of 2 there are six, and the first three are from
+the outer loop's first round. If it's none, every round has just the text that's shown.
 
 ## What's proved
 These hold for every call that returns.
@@ -130,15 +211,20 @@ These hold for every call that returns.
 - In a finished diagram, a call's outcome is `:unanswered` exactly when no reply points back to it. It's
   `:answered` exactly when one does, no give-up does, and it isn't still open. Finishing changes nothing
   else about the steps.
-- Folding a diagram and expanding its loops gives back the same steps in the same order.
+- Folding a diagram either way and expanding its loops gives back the same steps in the same order, each
+  with exactly its own text.
+- A loop hides no difference. After `fold_loops`, each step in a loop is just what every round has. After
+  `fold_alike`, it differs from a round's own only in its label or its note's text, and there only where
+  it shows something in braces in place of a value. Which words are values, and what the braces list,
+  are only tested.
 - A loop has a body and at least two rounds. It never parts a call from its reply or give-up, and
   never cuts a block.
 
 ## What's checked on every call
 The proofs about loops and about the newest call rest on checks at run time, which would panic rather
 than give a wrong answer. That the checks always pass is only tested.
-- The search for repeats isn't proved. So folding checks that each one really repeats, and that each
-  of its rounds is a whole exchange.
+- The search for repeats isn't proved. So folding checks that each one really repeats, exactly or but
+  for its values, and that each of its rounds is a whole exchange.
 - "The newest" relies on the open calls staying in the order that they were written. That's proved,
   except where a branch of a parallel block ends, and there it's checked.
 
@@ -147,7 +233,9 @@ than give a wrong answer. That the checks always pass is only tested.
   merged. That it's right for each way taken alone is only tested: which replies are refused, which
   calls a reply is paired with, who is active, and which calls may go unanswered. These are compared
   with a model that follows every way, on random scripts and on ones nested up to six deep.
-- That every repeat is found. Folding is compared with a search that tries everything.
+- That every repeat is found. Both ways of folding are compared with a search that tries everything.
+- Which words are values, status codes included, and the lists and numbers in braces. They're compared
+  with a slow reading of the rules, on random texts and diagrams.
 - Both outputs. They're read back, and with their loops expanded have to show every step and mark.
   Awkward text is tried in every place that takes text.
 - That an error's text is one line with no control character. It's tried on generated errors, and with
