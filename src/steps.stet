@@ -49,6 +49,7 @@ pub fn with_text(step: Step, text: Str) -> Step {
 
 // The claims about loops rely on these two, so they're held to changing the text and nothing else.
 pub proof fn only_the_text_changes(step: Step, text: Str) {
+  claim with_text(step, text_of(step)) == step
   claim with_text(with_text(step, text), text_of(step)) == step
   claim if step is :begin(_, _) | :branch(_, _) | :end(_) {
     with_text(step, text) == step
