@@ -213,10 +213,10 @@ These hold for every call that returns.
   else about the steps.
 - Folding a diagram either way and expanding its loops gives back the same steps in the same order, each
   with exactly its own text.
-- A loop hides no difference. After `fold_loops`, each step in a loop is just what every round has. After
-  `fold_alike`, it differs from a round's own only in its label or its note's text, and there only where
-  it shows something in braces in place of a value. Which words are values, and what the braces list,
-  are only tested.
+- A loop hides no difference. After `fold_loops`, each step in a loop is just what every round has.
+  After `fold_alike`, it differs from a round's own only in its label or its note's text, and there
+  only where it shows something in braces in place of a value. Which words are values, what the
+  braces list, and how the two outputs write the step, are only tested.
 - A loop has a body and at least two rounds. It never parts a call from its reply or give-up, and
   never cuts a block.
 
