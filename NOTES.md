@@ -1,11 +1,9 @@
 # Notes
 
 ## Open questions
-- Does rule 9 cover the lifelines? In a loop of unanswered calls, the callee is idle before the first
-  round and active before the later ones. Both ways of folding draw the first round, as exact folding
-  always has, so the rule is taken to be about the steps, their text and their marks.
-- Should braces in my own text be spelled out? A label that really holds `{1, 2}` looks like a list of
-  values. It's left as it is, since awkward text is to be spelled out as before.
+- Is `{...}` enough for rule 9 when a limit cuts off a loop's values? Plain dots would hide that the
+  rounds differ, and keeping the lists would break rule 10. So the dots go in braces, which tell that
+  the rounds differ there but not how, much as `{40 values}` does.
 
 ## Rules that must always hold
 1. Expanding the loops gives me back all my messages and notes in order, each with exactly the text
@@ -23,6 +21,8 @@
    trace hold.
 9. A loop never hides a difference. Whatever differs between its rounds is a value, and is shown in
    braces. All else that it shows is true of every round.
+10. With a limit, no line of a label or a note is shown wider than it, marks aside.
+11. A line that fits the limit is shown just as it is without one.
 
 ## Other rules
 - The description is Mermaid's, and a trace is JSON Lines.
@@ -48,7 +48,16 @@
   If that list is over 24 characters, it shows their number.
 - Two repeats are enough for a loop, and a lone note or unanswered call counts as an exchange.
 - Folding reads from the top, and takes the repeat that covers the most steps from each point.
-- In a loop, the lifelines show who is active the first time round.
+- In a loop, the lifelines show who is active the first time round. Rule 9 is about the steps, their
+  text and their marks, and not about the lifelines.
+- Braces in my own text aren't spelled out, even if they look like a list of values.
 - A control character is spelled out, as in `\u{1b}`, in both outputs and in errors. So is a line
   separator, a text direction mark, and the backslash of text that already looks spelled out.
 - In a drawing, a line break in a name or in a block's label is a space.
+- I can give either output a limit, in columns, for each line of a note or of a message's label. One
+  under 10 counts as 10. Names and blocks' labels are never shortened, and nor is the diagram's text.
+- A wider line keeps as much of its start as fits with three dots. A mark doesn't count, and follows whole.
+- Width is measured as the drawing shows the line, in the description too. No cut is made inside a
+  character or a spelling, or between a letter and its accent.
+- If what's left out of a line differs between a loop's rounds, the dots are `{...}`, which counts
+  toward the limit too. Such a line isn't cut inside a list of values, or what looks like one.
