@@ -2,9 +2,8 @@
 
 import unicode
 import ./activity { Change }
-import ./figures { Arrow, Figure, Heading, printable_lines }
+import ./figures { Arrow, Figure, Heading, NoteBox }
 import ./layout { Layout, box_margin, frame_inset, label_margin }
-import ./steps { Note }
 
 const idle: u8 = '|'
 const active: u8 = '#'
@@ -83,10 +82,10 @@ fn Canvas.draw_names(edit self) {
   @text.add("{border}\n{names}\n{border}\n")
 }
 
-fn Canvas.draw_note(edit self, note: Note) {
+fn Canvas.draw_note(edit self, note: NoteBox) {
   first = @layout.columns[note.first]
   last = @layout.columns[note.last]
-  lines = printable_lines(note.text)
+  lines = note.lines
   (left, width) = if first == last {
     (first - layout.box_width(lines) / 2, layout.box_width(lines))
   } else {
@@ -103,9 +102,9 @@ fn box_border(width: Int) -> Text { "+{"-".repeat(width - 2)}+" }
 fn box_row(text: Str, width: Int) -> Text { "| {unicode.center(text, width - 2 * box_margin)} |" }
 
 fn Canvas.draw_arrow(edit self, arrow: Arrow, changes: [Change]) {
-  from = @layout.columns[arrow.message.from]
-  to = @layout.columns[arrow.message.to]
-  for line in printable_lines(arrow.message.label) {
+  from = @layout.columns[arrow.from]
+  to = @layout.columns[arrow.to]
+  for line in arrow.lines {
     offset = if to < from { 1 - label_margin - unicode.display_width(line) } else { label_margin }
     @add_row(from + offset, line)
   }

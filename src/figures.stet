@@ -3,16 +3,19 @@
 import ./activity { Activity, Change }
 import ./loops { Item }
 import ./spelling { spell_out }
-import ./steps { BlockKind, Message, Note, Outcome, Step }
+import ./steps { BlockKind, Outcome, Step, text_of }
 
 // `changes` says whose activity the figure changes. A loop's body is followed just once, which
 // leaves the same participants active as any number of times would.
 pub data Figure { shape: Shape, changes: List<Change> }
 
-pub type Shape = arrow(Arrow) | note(Note) | frame_top(Heading) | divider(Heading) | frame_bottom
+pub type Shape = arrow(Arrow) | note(NoteBox) | frame_top(Heading) | divider(Heading) | frame_bottom
 
-// A reply's line is dashed. An arrow ends in a cross if no reply came.
-pub data Arrow { message: Message, is_dashed: Bool, is_crossed: Bool }
+// A reply's line is dashed. An arrow ends in a cross if no reply came. The `lines` are its label
+// and its mark, ready to print.
+pub data Arrow { from: Text, to: Text, lines: List<Text>, is_dashed: Bool, is_crossed: Bool }
+
+pub data NoteBox { first: Text, last: Text, lines: List<Text> }
 
 pub data Heading { keyword: Text, label: Text }
 
@@ -25,7 +28,10 @@ pub fn list_figures(items: [Item]) -> List<Figure> {
 fn add_figures(edit figures: List<Figure>, edit activity: Activity, items: [Item]) {
   for item in items {
     match item {
-      :step(step) => figures.push(Figure { shape: shape_of(step), changes: activity.advance(step) })
+      :step(step) => {
+        shape = shape_of(step, printable_lines(text_of(step)))
+        figures.push(Figure { shape, changes: activity.advance(step) })
+      }
       :repeat(repeat) => {
         heading = Heading { keyword: "loop", label: "{repeat.count} times" }
         figures.push(Figure { shape: :frame_top(heading), changes: [] })
@@ -36,20 +42,32 @@ fn add_figures(edit figures: List<Figure>, edit activity: Activity, items: [Item
   }
 }
 
-fn shape_of(step: Step) -> Shape {
+// The `lines` are those to show for a message's label or a note's text.
+fn shape_of(step: Step, take lines: List<Text>) -> Shape {
   match step {
-    :call(message, outcome) => {
-      marked = Message { ..message, label: with_mark(message.label, mark_of(outcome)) }
-      :arrow(Arrow { message: marked, is_dashed: false, is_crossed: outcome == :unanswered })
-    }
-    :reply(message, _) => :arrow(Arrow { message, is_dashed: true, is_crossed: false })
-    :give_up(message, _) => {
-      // This is shown as the reply that never arrived.
-      label = with_mark(message.label, "(no reply)")
-      missing = Message { from: message.to, to: message.from, label }
-      :arrow(Arrow { message: missing, is_dashed: true, is_crossed: true })
-    }
-    :note(note) => :note(note)
+    :call(message, outcome) => :arrow(Arrow {
+      from: message.from,
+      to: message.to,
+      lines: with_mark(lines, message.label, mark_of(outcome)),
+      is_dashed: false,
+      is_crossed: outcome == :unanswered,
+    })
+    :reply(message, _) => :arrow(Arrow {
+      from: message.from,
+      to: message.to,
+      lines,
+      is_dashed: true,
+      is_crossed: false,
+    })
+    // This is shown as the reply that never arrived.
+    :give_up(message, _) => :arrow(Arrow {
+      from: message.to,
+      to: message.from,
+      lines: with_mark(lines, message.label, "(no reply)"),
+      is_dashed: true,
+      is_crossed: true,
+    })
+    :note(note) => :note(NoteBox { first: note.first, last: note.last, lines })
     :begin(kind, label) => :frame_top(Heading { keyword: keyword_of(kind), label })
     :branch(kind, label) => {
       :divider(Heading { keyword: if kind == :parallel { "and" } else { "else" }, label })
@@ -70,8 +88,12 @@ table keyword_of(kind: BlockKind) -> Str {
   :parallel    => "par"
 }
 
-fn with_mark(label: Str, mark: Str) -> Text {
-  if label.is_empty() or mark.is_empty() { "{label}{mark}" } else { "{label} {mark}" }
+// A mark goes where the label ends, which is on a new line if that's after a line break.
+fn with_mark(take lines: List<Text>, label: Str, mark: Str) -> List<Text> {
+  if mark.is_empty() { return lines }
+  if lines.is_empty() or label.ends_with("\n") { lines.push("") }
+  lines[lines.size - 1].add(if label.is_empty() { "{mark}" } else { " {mark}" })
+  lines
 }
 
 // Splits a name or a label into lines, and spells out control characters, as in \u{1b}.

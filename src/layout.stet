@@ -1,8 +1,7 @@
 // Places a drawing's lifelines, as close together as its names, labels and notes allow.
 
 import unicode
-import ./figures { Figure, Heading, printable_lines }
-import ./steps { Message, Note }
+import ./figures { Arrow, Figure, Heading, NoteBox, printable_lines }
 
 // Each level of frames takes this many columns on either side.
 pub const frame_inset = 2
@@ -36,7 +35,7 @@ pub fn Layout.of(participants: [Text], figures: [Figure]) -> Layout {
   var spacing = Spacing.of(participants), depth = 0, max_depth = 0
   for figure in figures {
     match figure.shape {
-      :arrow(arrow) => spacing.fit_label(arrow.message)
+      :arrow(arrow) => spacing.fit_label(arrow)
       :note(note) => spacing.fit_note(note)
       :frame_top(heading) => {
         depth += 1
@@ -80,17 +79,17 @@ fn Spacing.need(edit self, left: Int, right: Int, distance: Int) {
 }
 
 // A label goes between its sender's lifeline and the next, so that it hides none.
-fn Spacing.fit_label(edit self, message: Message) {
-  from = @posts[message.from]
-  left = if @posts[message.to] < from { from - 1 } else { from }
-  width = widest(printable_lines(message.label))
+fn Spacing.fit_label(edit self, arrow: Arrow) {
+  from = @posts[arrow.from]
+  left = if @posts[arrow.to] < from { from - 1 } else { from }
+  width = widest(arrow.lines)
   @need(left, left + 1, max(width + 2 * label_margin - 1, min_spacing))
 }
 
-fn Spacing.fit_note(edit self, note: Note) {
+fn Spacing.fit_note(edit self, note: NoteBox) {
   left = min(@posts[note.first], @posts[note.last])
   right = max(@posts[note.first], @posts[note.last])
-  width = box_width(printable_lines(note.text))
+  width = box_width(note.lines)
   overhang = if left == right { width / 2 } else { box_margin }
   @need(left - 1, left, overhang + 2)
   @need(right, right + 1, overhang + 2)

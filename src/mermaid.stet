@@ -35,15 +35,14 @@ fn Script.add_line(edit self, statement: Str) { @text.add("{"  ".repeat(@nesting
 fn Script.add_figure(edit self, figure: Figure) {
   match figure.shape {
     :arrow(arrow) => {
-      message = arrow.message
-      route = "{@ids[message.from]}{operator(arrow)}{@ids[message.to]}"
-      @add_line("{route}: {escape(message.label)}")
+      route = "{@ids[arrow.from]}{operator(arrow)}{@ids[arrow.to]}"
+      @add_line("{route}: {escape_lines(arrow.lines)}")
       @deactivate(figure.changes)
       @activate(figure.changes)
     }
     :note(note) => {
       others = if note.first == note.last { "" } else { ",{@ids[note.last]}" }
-      @add_line("Note over {@ids[note.first]}{others}: {escape(note.text)}")
+      @add_line("Note over {@ids[note.first]}{others}: {escape_lines(note.lines)}")
     }
     :frame_top(heading) => @open(heading)
     // Mermaid reads activations straight down, so we undo those of the branch above.
@@ -87,8 +86,10 @@ fn operator(arrow: Arrow) -> Text {
 // These would end a statement, or start a comment, an option such as "wrap:", HTML or a formula.
 const special = ascii_set("#;%:<>&$")
 
-fn escape(text: Str) -> Text {
-  escaped = printable_lines(text).map(escape_line).join("<br/>")
+fn escape(text: Str) -> Text { escape_lines(printable_lines(text)) }
+
+fn escape_lines(lines: [Text]) -> Text {
+  escaped = lines.map(escape_line).join("<br/>")
 
   // Mermaid needs some text after a colon or an "as".
   if escaped.is_blank() { "#32;" } else { escaped }

@@ -181,3 +181,23 @@ test "labels hide no lifeline, and notes only those that they're on" {
     }
   }
 }
+
+test "a mark follows a label's last line, or has a line of its own after a line break" {
+  (label, lines) = each(
+    ("a\nb", "a<br/>b (unanswered)"),
+    ("a\n", "a<br/> (unanswered)"),
+    ("a\r\n", "a<br/> (unanswered)"),
+    ("\n", "<br/> (unanswered)"),
+    ("a\r", `a\u{d} (unanswered)`),
+    ("\u{feff}", " (unanswered)"),
+  )
+
+  var writer = Writer.new()
+  writer.call("A", "B", label)
+  diagram = writer.finish()
+  expect diagram.to_mermaid().contains("p1-xp2: {lines}\n")
+  drawing = diagram.to_drawing()
+  for at, line in lines.split_text("<br/>").list() {
+    expect drawing.lines()[3 + at].starts_with("  | {line} ")
+  }
+}
