@@ -49,8 +49,15 @@ pub fn Diagram.fold_alike(self, prefixes: [Str] = []) -> Diagram {
 // positions are indexes into `steps()`.
 pub fn Diagram.active_periods(self) -> List<Period> { activity.periods(@steps()) }
 
-// The diagram as a line-based description, in Mermaid's syntax.
-pub fn Diagram.to_mermaid(self) -> Text { mermaid.describe(@participants, list_figures(@items)) }
+// The diagram as a line-based description, in Mermaid's syntax. With a `max_label_width`, it shows
+// the same shortened text as the drawing does.
+pub fn Diagram.to_mermaid(self, max_label_width: Int? = none) -> Text {
+  mermaid.describe(@participants, list_figures(@items, max_label_width))
+}
 
 // The diagram as a plain text drawing. A lifeline is | where it's idle, and # where it's active.
-pub fn Diagram.to_drawing(self) -> Text { drawing.draw(@participants, list_figures(@items)) }
+// Each line of a note or of a message's label is shortened to `max_label_width` columns, not
+// counting its mark. A limit under 10 counts as 10.
+pub fn Diagram.to_drawing(self, max_label_width: Int? = none) -> Text {
+  drawing.draw(@participants, list_figures(@items, max_label_width))
+}

@@ -2,6 +2,7 @@
 
 import ./activity { Activity, Change }
 import ./loops { Item }
+import ./shortening { shorten }
 import ./spelling { spell_out }
 import ./steps { BlockKind, Outcome, Step, text_of }
 
@@ -19,27 +20,34 @@ pub data NoteBox { first: Text, last: Text, lines: List<Text> }
 
 pub data Heading { keyword: Text, label: Text }
 
-pub fn list_figures(items: [Item]) -> List<Figure> {
+// The limit is in columns, and is for each line of a message's label or of a note.
+pub fn list_figures(items: [Item], limit: Int?) -> List<Figure> {
   var figures = List<Figure>(), activity = Activity.new()
-  add_figures(edit figures, edit activity, items)
+  add_figures(edit figures, edit activity, items, limit)
   figures
 }
 
-fn add_figures(edit figures: List<Figure>, edit activity: Activity, items: [Item]) {
+fn add_figures(edit figures: List<Figure>, edit activity: Activity, items: [Item], limit: Int?) {
   for item in items {
     match item {
       :step(step) => {
-        shape = shape_of(step, printable_lines(text_of(step)))
+        shape = shape_of(step, shown_lines(text_of(step), limit))
         figures.push(Figure { shape, changes: activity.advance(step) })
       }
       :repeat(repeat) => {
         heading = Heading { keyword: "loop", label: "{repeat.count} times" }
         figures.push(Figure { shape: :frame_top(heading), changes: [] })
-        add_figures(edit figures, edit activity, repeat.body)
+        add_figures(edit figures, edit activity, repeat.body, limit)
         figures.push(Figure { shape: :frame_bottom, changes: [] })
       }
     }
   }
+}
+
+fn shown_lines(text: Str, limit: Int?) -> List<Text> {
+  lines = printable_lines(text)
+  columns = limit else return lines
+  lines.map(line => shorten(line, columns))
 }
 
 // The `lines` are those to show for a message's label or a note's text.

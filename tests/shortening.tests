@@ -1,0 +1,97 @@
+import seqdiagram { Diagram, Writer }
+import ./helpers { diagram_with_text }
+
+fn exchange(label: Str, answer: Str = "ok") -> Diagram {
+  var writer = Writer.new()
+  writer.call("Shop", "Stock", label)
+  writer.reply("Stock", "Shop", answer)
+  writer.finish()
+}
+
+// The description's labels and notes.
+fn described(diagram: Diagram, limit: Int) -> List<Text> {
+  description = diagram.to_mermaid(limit)
+  description.lines().filter_map(line => line.cut_text(": ").1.map(text => "{text}"))
+}
+
+// The same, each line of which has to be in the drawing too.
+fn shown(diagram: Diagram, limit: Int = 10) -> List<Text> {
+  drawing = diagram.to_drawing(limit)
+  texts = described(diagram, limit)
+  for text in texts {
+    for line in text.split_text("<br/>") { expect drawing.contains(" {line} ") }
+  }
+
+  texts
+}
+
+test "a long label is shortened, and the diagram keeps its whole text" {
+  query = "SELECT id, total FROM orders WHERE user_id = 7"
+  diagram = exchange(query, "3 rows")
+  expect shown(diagram, 20) == ["SELECT id, total ...", "3 rows"]
+  expect diagram.to_drawing(max_label_width: 20)
+    == exchange("SELECT id, total ...", "3 rows").to_drawing()
+  expect diagram.steps()[0] is :call(message, _) and message.label == query
+  expect diagram.to_drawing().contains(query)
+}
+
+test "a line that just fits is whole, and a limit under 10 counts as 10" {
+  diagram = exchange("abcdefghij", "abcdefghijk")
+  expect shown(diagram, each(10, 9, 0, -1, Int.min_value())) == ["abcdefghij", "abcdefg..."]
+  expect shown(diagram, each(11, Int.max_value())) == ["abcdefghij", "abcdefghijk"]
+}
+
+test "a mark doesn't count, and follows the label whole" {
+  var writer = Writer.new()
+  writer.call("Shop", "Stock", "charge the card")
+  writer.give_up("Shop", "Stock", "timed out after 30s")
+  expect shown(writer.finish()) == ["charge ... (unanswered)", "timed o... (no reply)"]
+}
+
+test "text of my own that looks like a mark does count" {
+  expect shown(exchange("ask (unanswered)")) == ["ask (un...", "ok"]
+}
+
+test "each line of a note is shortened, but not a name or a block's label" {
+  var writer = Writer.new()
+  writer.begin_optional("the card has expired")
+  writer.note("PaymentGatewayService", "first line is long\nshort\nthird line is long")
+  writer.end()
+  diagram = writer.finish()
+  expect shown(diagram) == ["first l...<br/>short<br/>third l..."]
+  whole = each("the card has expired", "PaymentGatewayService")
+  expect diagram.to_drawing(10).contains(whole) and diagram.to_mermaid(10).contains(whole)
+}
+
+test "wherever a label or a note stands, it's laid out as if I had shortened it myself" {
+  place = each(2, 3, 5, 7, 9)
+  (long, short) = (diagram_with_text("w".repeat(40), place), diagram_with_text("wwwwwww...", place))
+  expect long.to_drawing(10) == short.to_drawing() and long.to_mermaid(10) == short.to_mermaid()
+}
+
+test "a name or the label of any block or branch is never shortened" {
+  diagram = diagram_with_text("w".repeat(40), each(0, 1, 4, 6, 8))
+  expect diagram.to_drawing(10) == diagram.to_drawing()
+  expect diagram.to_mermaid(10) == diagram.to_mermaid()
+}
+
+test "a wide character takes two columns, and an accent stays with its letter" {
+  expect shown(exchange("注文を確認します", "abcdefe\u{301}ghijk"))
+    == ["注文を...", "abcdefe\u{301}..."]
+}
+
+test "a control character takes the columns of its spelling, which is never cut" {
+  expect shown(exchange("ab\u{1b}cd", "ab\u{1b}cde")) == [`ab\u{1b}cd`, "ab..."]
+  expect shown(exchange("a\u{1b}bcde", "\u{202e}abc")) == [`a\u{1b}...`, "..."]
+}
+
+test "a backslash is cut as it's shown, whether or not it's spelled out" {
+  expect shown(exchange(`\u{1b}`, `abc\x{1b}`)) == [`\u{5c}u...`, "abc..."]
+  expect shown(exchange(`my\tmp\users`, "abcdef\\\u{1b}")) == [`my\tmp\...`, `abcdef\...`]
+}
+
+test "the description's escapes take no extra room" {
+  diagram = exchange("a;b;c;d;e;", "a;b;c;d;e;f")
+  expect described(diagram, 10) == ["a#59;b#59;c#59;d#59;e#59;", "a#59;b#59;c#59;d..."]
+  expect diagram.to_drawing(10) == exchange("a;b;c;d;e;", "a;b;c;d...").to_drawing()
+}
