@@ -1,7 +1,7 @@
 // What a diagram shows, from top to bottom. Both outputs are written from this.
 
 import ./activity { Activity, Change }
-import ./loops { Item }
+import ./loops { Item, OwnTexts }
 import ./shortening { shorten }
 import ./spelling { spell_out }
 import ./steps { BlockKind, Outcome, Step, text_of }
@@ -23,31 +23,41 @@ pub data Heading { keyword: Text, label: Text }
 // The limit is in columns, and is for each line of a message's label or of a note.
 pub fn list_figures(items: [Item], limit: Int?) -> List<Figure> {
   var figures = List<Figure>(), activity = Activity.new()
-  add_figures(edit figures, edit activity, items, limit)
+  add_figures(edit figures, edit activity, items, Map(), limit)
   figures
 }
 
-fn add_figures(edit figures: List<Figure>, edit activity: Activity, items: [Item], limit: Int?) {
-  for item in items {
+fn add_figures(
+  edit figures: List<Figure>,
+  edit activity: Activity,
+  items: [Item],
+  own_texts: OwnTexts,
+  limit: Int?,
+) {
+  for index, item in items {
     match item {
       :step(step) => {
-        shape = shape_of(step, shown_lines(text_of(step), limit))
+        own_text = if own_texts.get(index) is some(texts) { texts[0][..] } else { text_of(step) }
+        shape = shape_of(step, shown_lines(text_of(step), own_text, limit))
         figures.push(Figure { shape, changes: activity.advance(step) })
       }
       :repeat(repeat) => {
         heading = Heading { keyword: "loop", label: "{repeat.count} times" }
         figures.push(Figure { shape: :frame_top(heading), changes: [] })
-        add_figures(edit figures, edit activity, repeat.body, limit)
+        add_figures(edit figures, edit activity, repeat.body, repeat.own_texts, limit)
         figures.push(Figure { shape: :frame_bottom, changes: [] })
       }
     }
   }
 }
 
-fn shown_lines(text: Str, limit: Int?) -> List<Text> {
+// In a loop, `own_text` is what one of the rounds has in place of the text. No value holds a line
+// break, so the two have the same number of lines.
+fn shown_lines(text: Str, own_text: Str, limit: Int?) -> List<Text> {
   lines = printable_lines(text)
   columns = limit else return lines
-  lines.map(line => shorten(line, columns))
+  own_lines = printable_lines(own_text)
+  List.filled_by(lines.size, at => shorten(lines[at], own_lines[at], columns))
 }
 
 // The `lines` are those to show for a message's label or a note's text.

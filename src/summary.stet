@@ -5,6 +5,10 @@ import ./values { Parts, interleaved, is_made_of }
 // A longer list of values is shown as their number. This counts the braces.
 const max_list_size = 24
 
+// What there can be between a list's braces.
+const list_bytes =
+  ascii_set_where(c => c is 'a'..='z' | 'A'..='Z' | '0'..='9' | '.' | '-' | ',' | ' ')
+
 // Whether what's shown is this text's own fixed pieces, with either its own value or something in
 // braces at each place for a value.
 pub spec fn is_true_of(shown: [u8], text: Parts) -> Bool {
@@ -57,4 +61,13 @@ fn show_place(values: [Str]) -> Text {
   // Values are ASCII, so a size in bytes is one in characters.
   list = "\{{different.join(", ")}}"
   if list.size <= max_list_size { list } else { "\{{different.size} values}" }
+}
+
+// Where the list starts that a cut at this offset would break, or else the offset itself. Braces in
+// the user's own text count too, if they look like a list.
+pub fn list_start(shown: [u8], at: Int) -> Int {
+  start = shown[..at].find_last('{') else return at
+  last = shown.skip(start + 1, list_bytes)
+  is_list = shown.get(last) is some('}') and last + 1 - start <= max_list_size
+  if is_list and at <= last { start } else { at }
 }

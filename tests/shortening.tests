@@ -95,3 +95,51 @@ test "the description's escapes take no extra room" {
   expect described(diagram, 10) == ["a#59;b#59;c#59;d#59;e#59;", "a#59;b#59;c#59;d..."]
   expect diagram.to_drawing(10) == exchange("a;b;c;d;e;", "a;b;c;d...").to_drawing()
 }
+
+// One loop of notes, with a round for each text.
+fn rounds(texts: [Str]) -> Diagram {
+  var writer = Writer.new()
+  for text in texts { writer.note("Shop", text) }
+  writer.finish().fold_alike()
+}
+
+test "a line in a loop has plain dots if what's left out is the same in every round" {
+  expect shown(rounds(["load order 17", "load order 17"])) == ["load or..."]
+  expect shown(rounds(["1 of the orders", "2 of the orders"])) == [`{1, 2} ...`]
+  expect shown(rounds(["n1 1 of the orders", "n1 2 of the orders"]), 12) == [`n1 {1, 2}...`]
+}
+
+test "a loop hides no difference, so dots that stand for one are in braces" {
+  diagram = rounds(["GET /shop/1/item/17?n=5", "GET /shop/2/item/18?n=5"])
+  expect shown(diagram, 34) == [`GET /shop/{1, 2}/item/{17, 18}?n=5`]
+  expect shown(diagram, 33) == [`GET /shop/{1, 2}/item/{17, 18}...`]
+  expect shown(diagram, each(27..=32)) == [`GET /shop/{1, 2}/item/{...}`]
+  expect shown(diagram, 21) == [`GET /shop/{1, 2}{...}`]
+  expect shown(diagram, each(15..=20)) == [`GET /shop/{...}`]
+  expect shown(diagram, 10) == [`GET /{...}`]
+}
+
+test "neither the longest list nor a number of values is cut in two" {
+  expect shown(rounds(["12345678.0", "12345678F1"]), each(10..24)) == [`{...}`]
+  expect shown(rounds(["a 12345678901", "a 12345678902"])) == [`a {...}`]
+}
+
+test "only the lines of a note that differ have their dots in braces" {
+  diagram = rounds(["the same line 1\nanother line 1", "the same line 1\nanother line 2"])
+  expect shown(diagram) == [`the sam...<br/>anoth{...}`]
+}
+
+test "braces of my own aren't taken for a difference" {
+  expect shown(rounds([`1 {3, 4} more`, `2 {3, 4} more`]), 13) == [`{1, 2} {3,...`]
+  expect shown(rounds([`{"id"=1}`, `{"id"=2}`])) == [`{"id"{...}`]
+}
+
+test "a difference is shown in a loop inside another, and before a mark" {
+  var writer = Writer.new()
+  for page in 1..=2 {
+    writer.note("Shop", "next page of the orders")
+    for _ in 0..2 { writer.call("Shop", "Stock", "load the page {page}") }
+  }
+
+  expect shown(writer.finish().fold_alike()) == ["next pa...", `load {...} (unanswered)`]
+}
