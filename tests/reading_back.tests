@@ -187,3 +187,39 @@ test "a loop of exchanges that are alike hides no difference in either output" {
 
   expect with_lists > 100 and with_numbers > 50
 }
+
+// Whether a shortened line admits to every difference among the lines that it stands for. `whole`
+// is how it's shown with no limit, where the only braces are around values that differ.
+fn admits_differences(shortened: Str, whole: Str) -> Bool {
+  (kept, after) = shortened.cut_text("...")
+  mark = after else return shortened == whole
+  if mark.starts_with("}") {
+    start = kept.strip_suffix(`{`) else return false
+    left_out = whole.strip_prefix(start) else return false
+    start.count(`{`) == start.count("}") and left_out.has('{') and whole.ends_with(mark[1..])
+  } else {
+    left_out = whole.strip_prefix(kept) else return false
+    not left_out.has('}') and whole.ends_with(mark)
+  }
+}
+
+expect admits_differences(each(`ask {...}`, `ask {1, 2} ...`), `ask {1, 2} of all`)
+expect not admits_differences(each(`ask ...`, `ask {1...`, `ask {1, 2} {...}`), `ask {1, 2} of all`)
+
+test "nor does a limit hide one, or change anything but the ends of the lines" {
+  var rng = random.new(13), with_plain_dots = 0, with_braces = 0
+  for _ in 0..800 {
+    forms =
+      List.filled_by(rng.between(1, 4), _ => "* {rng.below(2)} in {rng.below(3)}ms, and then some")
+    folded = varied_diagram(edit rng, forms).fold_alike()
+    limit = rng.between(10, 40)
+    whole = read_description(folded.to_mermaid())
+    shown = read_description(folded.to_mermaid(limit))
+    expect shown == read_drawing(folded.to_drawing(limit)) and shown.size == whole.size
+    for at, line in shown { expect admits_differences(line, whole[at]) }
+    if shown.any(line => line.has('}') and line.ends_with("...")) { with_plain_dots += 1 }
+    if shown.any(line => line.contains(`{...}`)) { with_braces += 1 }
+  }
+
+  expect with_plain_dots > 50 and with_braces > 50
+}
