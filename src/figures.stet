@@ -2,7 +2,7 @@
 
 import ./activity { Activity, Change }
 import ./loops { Item, OwnTexts }
-import ./shortening { shorten }
+import ./shortening { is_shortened, shorten }
 import ./spelling { spell_out }
 import ./steps { BlockKind, Outcome, Step, text_of }
 
@@ -54,6 +54,15 @@ fn add_figures(
 // In a loop, `own_text` is what one of the rounds has in place of the text. No value holds a line
 // break, so the two have the same number of lines.
 fn shown_lines(text: Str, own_text: Str, limit: Int?) -> List<Text> {
+  claim result.size == printable_lines(text).size
+  claim every at, line in printable_lines(text) {
+    if limit is some(columns) {
+      is_shortened(result[at], line, printable_lines(own_text)[at], columns)
+    } else {
+      result[at] == line
+    }
+  }
+
   lines = printable_lines(text)
   columns = limit else return lines
   own_lines = printable_lines(own_text)
