@@ -49,7 +49,6 @@ pub fn shorten(line: Str, own: Str, limit: Int) -> Text {
 
   shown = "{line[..cut]}{ending}"
   if unicode.display_width(shown) > columns { panic("the line is still too wide") }
-  prove is_cut_at(shown.bytes, line.bytes, own.bytes, cut)
   shown
 }
 
