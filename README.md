@@ -90,8 +90,8 @@ they were given.
 |-|-|
 | `fold_loops()` | The diagram with each back-to-back repeat of an exchange replaced by a loop. Loops can nest. |
 | `fold_alike(prefixes = [])` | The same, but the exchanges of a loop may differ in their values, such as ids. See below. |
-| `to_drawing()` | A plain text drawing, for a fixed-width font. |
-| `to_mermaid()` | A line-based description, in Mermaid's `sequenceDiagram` syntax. |
+| `to_drawing(max_label_width = none)` | A plain text drawing, for a fixed-width font. A limit shortens long labels. See below. |
+| `to_mermaid(max_label_width = none)` | A line-based description, in Mermaid's `sequenceDiagram` syntax, with the same limit. |
 | `steps()` | Every step in order, with the loops expanded. |
 | `active_periods()` | When each participant is active, as indexes into `steps()`. |
 | `participants`, `items` | Fields with the names, and with the steps and loops, for an output of your own. |
@@ -189,6 +189,55 @@ differ. If that list would be over 24 characters, braces included, their number 
 around it, in order. So in a loop of 3 inside a loop of 2 there are six, and the first three are from
 the outer loop's first round. If it's none, every round has just the text that's shown.
 
+## Shortening long labels
+One long label makes the whole drawing wide. Give `to_drawing` or `to_mermaid` a `max_label_width`, in
+columns, to shorten what it shows. A limit under 10 counts as 10. The diagram keeps your whole text, so
+you can ask again with another limit or none.
+
+```stet
+import docs/seqdiagram { Writer }
+
+fn main() {
+  var writer = Writer.new()
+  writer.call("Shop", "Stock", "SELECT id, total FROM orders WHERE user_id = 7")
+  writer.reply("Stock", "Shop", "3 rows")
+  for id in 17..=19 {
+    writer.call("Shop", "Stock", "SELECT * FROM items WHERE order_id = {id}")
+    writer.reply("Stock", "Shop", "1 row")
+  }
+
+  Console.print(writer.finish().fold_alike().to_drawing(max_label_width: 20))
+}
+```
+```text
+  +------+               +-------+
+  | Shop |               | Stock |
+  +------+               +-------+
+      | SELECT id, total ... |
+      |--------------------->#
+      |               3 rows #
+      |<- - - - - - - - - - -#
++= loop [3 times] ===========|=====+
+:     | SELECT * FROM i{...} |     :
+:     |--------------------->#     :
+:     |                1 row #     :
+:     |<- - - - - - - - - - -#     :
++=====|======================|=====+
+  +------+               +-------+
+  | Shop |               | Stock |
+  +------+               +-------+
+```
+- The limit is for each line of a note, and of the label of a call, a reply or a give-up. Names and
+  blocks' labels are never shortened.
+- A wider line keeps as much of its start as fits with three dots. A mark such as `(unanswered)`
+  doesn't count, and follows the label whole.
+- Width is measured as the drawing shows the line, so a wide character takes two columns and `\u{1b}`
+  takes six. No cut is made inside a character or a spelling, or between a letter and its accent.
+- The description shows the same text. Its own escapes, such as `#59;`, take no extra room.
+- A loop never hides a difference. So if what's left out differs between its rounds, the dots are
+  `{...}`, which counts toward the limit too. Such a line isn't cut inside a list of values, or inside
+  braces of your own that look like one.
+
 ## What's proved
 These hold for every call that returns.
 - Each method that writes a step adds just the one that you asked for, and leaves the earlier ones
@@ -219,14 +268,19 @@ These hold for every call that returns.
   braces list, and how the two outputs write the step, are only tested.
 - A loop has a body and at least two rounds. It never parts a call from its reply or give-up, and
   never cuts a block.
+- Shortening a label or a note keeps all its lines, and leaves one that fits the limit as it is without
+  a limit. Any other becomes some of its start and then the dots. That it's as much as can be kept, and
+  how the lines reach the two outputs with their marks, are only tested.
 
 ## What's checked on every call
-The proofs about loops and about the newest call rest on checks at run time, which would panic rather
-than give a wrong answer. That the checks always pass is only tested.
+The proofs about loops, the newest call and a line's width rest on checks at run time, which would
+panic rather than give a wrong answer. That the checks always pass is only tested.
 - The search for repeats isn't proved. So folding checks that each one really repeats, exactly or but
   for its values, and that each of its rounds is a whole exchange.
 - "The newest" relies on the open calls staying in the order that they were written. That's proved,
   except where a branch of a parallel block ends, and there it's checked.
+- The search for where to cut a line isn't proved. So each shortened line is measured again, to check
+  that it's no wider than the limit.
 
 ## What's only tested
 - The proofs are about the writer's one record of open calls, in which the ways through the blocks are
@@ -238,6 +292,8 @@ than give a wrong answer. That the checks always pass is only tested.
   with a slow reading of the rules, on random texts and diagrams.
 - Both outputs. They're read back, and with their loops expanded have to show every step and mark.
   Awkward text is tried in every place that takes text.
+- Where a long line is cut, and that its dots are in braces just when they stand for a difference
+  between rounds. Both outputs are compared with a search that tries every cut, on awkward text.
 - That an error's text is one line with no control character. It's tried on generated errors, and with
   each control character in every name and id, and at every place in a trace's line.
 - Active periods, the order of the participants, and that nothing panics.
