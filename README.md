@@ -239,15 +239,25 @@ fn main() {
   braces of your own that look like one.
 
 ## What's proved
-These hold for every call that returns.
+These rules hold unless the package panics. The proofs have two limits:
+- They stop short of the two outputs. What the drawing and the description show is only tested.
+- The writer keeps one record of open calls for all the ways through the blocks, and "open" below means
+  open in that record. That the record is right for each way taken alone is only tested.
+
+**Writing**
 - Each method that writes a step adds just the one that you asked for, and leaves the earlier ones
   alone. A refused `reply`, `give_up`, `branch` or `end` changes nothing.
-- A trace adds one step for each line that isn't blank, in order, up to the line that it reports. That
-  starts from the parsed line. Parsing it, and stopping at no line but a bad one, are only tested.
-- A reply or a give-up is refused exactly when the writer has no open call for it. Otherwise it closes
-  the newest one, leaves the others open, and points back to just the call that it closed.
-- In every diagram, a reply points back only to earlier calls that went the other way, and a give-up
-  only to calls with its own sender and receiver. Each points to at least one.
+- A trace adds one step for each line that isn't blank, in order, and stops before any line that it
+  reports as bad. Reading a line's fields, and reporting only lines that are bad, are only tested.
+- A reply or a give-up is refused exactly when there's no open call for it. Otherwise it closes the
+  newest such call, is paired with just that one, and leaves the others open.
+- A reply is paired only with earlier calls that went the other way, and a give-up only with calls that
+  have its own sender and receiver. Each is paired with at least one.
+- `active()` lists exactly the participants that are working on an open call.
+- A finished call is `:unanswered` exactly when no reply is paired with it. It's `:answered` exactly
+  when a reply is, no give-up is, and it isn't still open. Finishing changes nothing else in the steps.
+
+**Blocks**
 - An alternative's first branch can always be followed by another. A later one can end exactly when
   it leaves as many calls open, for each caller, callee and id, as the branch before it did. So they
   leave the same participants active. An optional block, or an alternative that ends with one branch,
@@ -256,21 +266,18 @@ These hold for every call that returns.
   skipped, those that were open at its start. None is lost and none is made up.
 - A branch of a parallel block can't answer a call of the branches above it. It can answer any call
   from before the block that they can't have closed.
-- `active()` lists exactly the participants that have an open call.
-- In a finished diagram, a call's outcome is `:unanswered` exactly when no reply points back to it. It's
-  `:answered` exactly when one does, no give-up does, and it isn't still open. Finishing changes nothing
-  else about the steps.
+
+**Folding and shortening**
 - Folding a diagram either way and expanding its loops gives back the same steps in the same order, each
   with exactly its own text.
-- A loop hides no difference. After `fold_loops`, each step in a loop is just what every round has.
-  After `fold_alike`, it differs from a round's own only in its label or its note's text, and there
-  only where it shows something in braces in place of a value. Which words are values, what the
-  braces list, and how the two outputs write the step, are only tested.
+- A loop hides no difference. After `fold_loops`, each step in a loop is the same in every round. After
+  `fold_alike`, only the values in a label or a note may differ, and something in braces stands in
+  their place. Which words are values, and what the braces list, are only tested.
 - A loop has a body and at least two rounds. It never parts a call from its reply or give-up, and
   never cuts a block.
-- Shortening a label or a note keeps all its lines, and leaves one that fits the limit as it is without
-  a limit. Any other becomes some of its start and then the dots. That it's as much as can be kept, and
-  how the lines reach the two outputs with their marks, are only tested.
+- Shortening drops no line of a label or a note, and leaves a line that fits the limit unchanged. Any
+  other line becomes some of its start and then the dots. Splitting the text into lines, spelling out
+  its control characters, and keeping as much as fits, are only tested.
 
 ## What's checked on every call
 The proofs about loops, the newest call and a line's width rest on checks at run time, which would
@@ -283,10 +290,9 @@ panic rather than give a wrong answer. That the checks always pass is only teste
   that it's no wider than the limit.
 
 ## What's only tested
-- The proofs are about the writer's one record of open calls, in which the ways through the blocks are
-  merged. That it's right for each way taken alone is only tested: which replies are refused, which
-  calls a reply is paired with, who is active, and which calls may go unanswered. These are compared
-  with a model that follows every way, on random scripts and on ones nested up to six deep.
+- For each way through the blocks taken alone: which replies are refused, which calls a reply is paired
+  with, who is active, and which calls may go unanswered. These are compared with a model that follows
+  every way, on random scripts and on ones nested up to six deep.
 - That every repeat is found. Both ways of folding are compared with a search that tries everything.
 - Which words are values, status codes included, and the lists and numbers in braces. They're compared
   with a slow reading of the rules, on random texts and diagrams.
