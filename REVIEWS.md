@@ -57,3 +57,63 @@ All through a separate program that imports the package.
 - 500,000 messages with UUIDs, shuffled replies or overlapping repeats took under 3 s each, and 5 s with
   1,000 prefixes. 5,000 alternatives among open calls took 4 s, as README.md says.
 - Not tried: the description in Mermaid itself.
+
+## 2027-01-07, at c4c466f
+A second review of the same code, so the bug above still stands. I found one more, which costs only
+time, and only on a large diagram. I found no panic or lost message.
+
+### Bug: blocks take minutes in a parallel branch that has answered many earlier calls
+- **Input:** A makes 10,000 calls to B, each with an id of its own. Then `begin_parallel`, and the 10,000
+  replies, so that no call is open. Then, in that same branch, 10,000 optional blocks with one note
+  each. Then a second branch with one note, and `end`.
+- **Right answer:** about as fast as the same steps without the parallel block. NOTES.md accepts the
+  costs that README.md lists for blocks, but this is none of those three. No call is open at any of
+  the optional blocks, and none is repeated.
+- **What it did:** writing the steps took over two minutes. A few hundred blocks are enough, if there
+  are more calls.
+
+  | Calls | Optional blocks | With the parallel block | Without it |
+  |-|-|-|-|
+  | 1,000 | 1,000 | 0.6 s | under 0.1 s |
+  | 5,000 | 5,000 | 25 s | 0.1 s |
+  | 10,000 | 10,000 | 142 s | 0.2 s |
+  | 200,000 | 400 | 155 s | 0.6 s |
+
+### For the owner to decide
+These follow the written rules, but each could mislead or stop a user.
+1. **Replies that come in order need ids too, though README.md suggests that they don't.** It says "Give
+   ids if replies can come out of order". With no ids, A calls B with `GET /a` and then `GET /b`, and
+   B replies just once, with `body of a`. The newest call takes the reply, so `GET /a` is marked
+   `(unanswered)`, and `GET /b` isn't. A pipelined connection that's cut short gives such a trace.
+2. **A reply that comes after its timeout stops a trace.** `call`, `give_up` and `reply`, all with the
+   id 1, is refused at the reply, and `add_trace` reads no further. With no ids, and a retry before the
+   late reply, that reply is taken as the retry's.
+3. **In a parallel block, a reply can pass over the newest open call.** A calls B with `first` and
+   `second`. One branch has an optional block that replies and calls again, and the next branch replies
+   `done`. That always answers `first`, even on the way that skips the optional block, where `second` is
+   the newest. So `second` is marked `(may go unanswered)`, and `first` isn't. NOTES.md has this rule,
+   but README.md's table says only that a reply answers the newest open call.
+4. **Each line of a note is centered by itself,** so JSON or code in a note loses its indentation in the
+   drawing.
+5. **Half a surrogate pair in a trace is read as U+FFFD, with no error.** That changes a label that a
+   recorder cut inside an emoji, and a reply with the id `"\ud801"` answers a call with `"\ud800"`.
+6. **Blocks stay slower after many calls were open at once,** even when all have been answered. After
+   200,000 such calls with ids, 20,000 small alternatives took 11 s. README.md doesn't list this cost.
+
+### What I tried
+All through a separate program that imports the package, and where the first review didn't look.
+- 60,000 scripts with nested parallel blocks and no ids, against a model of my own that takes each way
+  alone. It agreed on which scripts have a refused step. Pairing or marks differed in 270, and each of
+  those had a branch that may have replaced an earlier call, as in item 3.
+- 43,000 folded diagrams with blocks. At each message, the first time round, the lifelines and the
+  description's activations agreed with `active_periods()`.
+- 40,000 diagrams whose values touch accents, emoji, backslashes, braces and line breaks, folded and
+  then shortened. No cut broke a character, a spelling or a list, and no plain dots hid a list.
+- The width of each character from U+00A0 to U+1FFFF, against the C library's. They differ on 146 rare
+  ones, such as trigrams. Thai, Hindi, Tamil, and decomposed Korean, Japanese and Vietnamese text were
+  measured and cut rightly.
+- 27 odd traces, such as two objects on a line, an array, a comment, and two traces joined.
+- Notes of 300,000 backslashes, joiners, flags and the like, 100,000 participants in a description,
+  100,000 unanswered calls before blocks, and blocks nested 20,000 deep. Each took under 2 s.
+- README.md's three examples print just what it shows.
+- Not tried: the description in Mermaid itself.
