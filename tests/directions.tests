@@ -1,6 +1,8 @@
 // Draws text that runs from right to left, and looks at it as it's displayed.
 
+import random { Rng }
 import seqdiagram { Diagram, Writer }
+import unicode
 import ./display { RowDirection, displayed, without_marks }
 
 fn exchange(caller: Str, callee: Str, label: Str = "go") -> Diagram {
@@ -58,4 +60,101 @@ test "a direction mark of my own is spelled out, and the description gets no oth
   diagram = exchange("Shop", "Bank", "גגג\u{200f}")
   expect diagram.to_drawing().contains(`גגג\u{200f}`)
   expect diagram.to_mermaid().contains("p1->>p2: " + `גגג\u{200f}` + "\n")
+}
+
+// Each of these turns some of the text around it, unless it's kept apart.
+const turning: List<Text> = [
+  "אב",
+  "ג",
+  "\u{5be}",
+  "\u{7ca}",
+  "\u{1e900}",
+  "عب",
+  "؟",
+  "ﻻ",
+  "١٢",
+  "٫",
+]
+
+const others: List<Text> = [
+  "go",
+  "語",
+  "42",
+  "۴",
+  "،",
+  "\u{301}",
+  "\u{5b8}",
+  " ",
+  "  ",
+  "!",
+  "-",
+  "%",
+]
+
+const brackets: List<Text> = ["(", ")", "[", "]"]
+
+fn random_line(edit rng: Rng) -> Text {
+  pieces = others + brackets + if rng.below(4) == 0 { [] } else { turning }
+  List.filled_by(rng.between(1, 5), _ => pieces[rng.below(pieces.size)]).join("")
+}
+
+const text_count = 16
+
+// Has a text of its own in every kind of place. The first three are the names.
+fn diagram_of(texts: [Text]) -> Diagram {
+  (a, b, c) = (texts[0], texts[1], texts[2])
+  var writer = Writer.new([a, b, c])
+  writer.begin_alternative(texts[3])
+  writer.call(a, c, texts[4])
+  writer.reply(c, a, "{texts[5]}\n{texts[6]}")
+  writer.branch(texts[7])
+  writer.begin_parallel(texts[8])
+  writer.note(b, "{texts[9]}\n{texts[10]}")
+  writer.branch(texts[11])
+  writer.note_across(a, c, texts[12])
+  for _ in 0..2 { writer.end() }
+  writer.call(b, a, texts[13])
+
+  // Nothing stands to the right of these.
+  writer.call(c, c, texts[14])
+  writer.give_up(c, c, texts[15])
+  writer.finish()
+}
+
+test "any text is displayed in its own place just as it would be alone, and moves nothing else" {
+  var rng = random.new(31)
+  for _ in 0..300 {
+    texts = List.filled_by(text_count, _ => random_line(edit rng))
+    alone = texts.map(text => displayed(text, :left_to_right)[0])
+    if Set.of(alone[..3]).size < 3 { continue }
+    drawing = diagram_of(texts).to_drawing()
+    expected = without_marks(diagram_of(alone).to_drawing())
+    for direction in RowDirection.all {
+      expect displayed(drawing, direction) == expected.lines().map(row => "{row}")
+    }
+  }
+}
+
+// Puts an x for each character that can turn text.
+fn in_latin(text: Str) -> Text {
+  turning_chars = turning.join("").char_list()
+  text.chars.map(c => if turning_chars.has(c) { "x" } else { "{c}" }).join("")
+}
+
+test "marks are all that's added, take no columns, and are only in rows that need them" {
+  var rng = random.new(32)
+  for _ in 0..300 {
+    texts = List.filled_by(text_count, _ => random_line(edit rng))
+    latin_texts = texts.map(text => in_latin(text))
+    if Set.of(latin_texts[..3]).size < 3 { continue }
+    (diagram, latin) = (diagram_of(texts), diagram_of(latin_texts))
+    limit = if rng.below(2) == 0 { 10 } else { 100 }
+    drawing = diagram.to_drawing(limit)
+    expect in_latin(without_marks(drawing)) == latin.to_drawing(limit)
+    expect in_latin(diagram.to_mermaid(limit)) == latin.to_mermaid(limit)
+    for row in drawing.lines() {
+      expect unicode.display_width(row) == unicode.display_width(without_marks(row))
+      expect row == without_marks(row) or in_latin(row) != row
+    }
+  }
 }
