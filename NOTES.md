@@ -16,7 +16,8 @@
    what it found open.
 5. A refused step leaves my diagram as it was.
 6. A loop holds whole exchanges. It never parts a call from its reply, or cuts a block in two.
-7. No name or label can add a statement to the description, or push the drawing out of line.
+7. No name or label can add a statement to the description, or push the drawing out of line. None moves
+   another, or a lifeline, whichever way its script runs.
 8. The text of an error is one line with no control character, whatever the names, the ids or the
    trace hold.
 9. A loop never hides a difference. Whatever differs between its rounds is a value, and is shown in
@@ -53,6 +54,9 @@
 - Braces in my own text aren't spelled out, even if they look like a list of values.
 - A control character is spelled out, as in `\u{1b}`, in both outputs and in errors. So is a line
   separator, a text direction mark, and the backslash of text that already looks spelled out.
+- In a drawing, each name or line is ordered as it would be alone in a left-to-right row. So even in
+  Hebrew or Arabic, its indentation is on the left, and its dots or its mark on the right.
+- Punctuation that Unicode treats as a right-to-left letter, such as `؟`, gets direction marks as one does.
 - In a drawing, a line break in a name or in a block's label is a space.
 - I can give either output a limit, in columns, for each line of a note or of a message's label. One
   under 10 counts as 10. Names and blocks' labels are never shortened, and nor is the diagram's text.

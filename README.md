@@ -99,6 +99,11 @@ they were given.
 A call that gets no reply is marked `(unanswered)`, and its arrow ends in a cross. One that gets a
 reply in only some branches is marked `(may go unanswered)`.
 
+Hebrew, Arabic and other right-to-left text stays in its own place in the drawing, and reads from right
+to left there. For that, a name or a line that has such letters or Arabic digits gets invisible direction
+marks, which take no columns: U+2066 and U+200E before it, and U+2069 after it. The description gets
+none, and marks that you wrote yourself are spelled out in both outputs, as in `\u{200f}`.
+
 Reading, folding and writing out 500,000 messages takes about two seconds, in about 300 MB, or 450 MB
 with `fold_alike`. Three uses of blocks cost much more as they grow:
 - Each branch takes time for each call that's open at it. If each of 5,000 alternatives has one more
@@ -298,6 +303,8 @@ panic rather than give a wrong answer. That the checks always pass is only teste
   with a slow reading of the rules, on random texts and diagrams.
 - Both outputs. They're read back, and with their loops expanded have to show every step and mark.
   Awkward text is tried in every place that takes text.
+- That right-to-left text moves nothing else in the drawing. Random text in every place is put through a
+  model of Unicode's bidirectional rules, and has to look just as it would alone.
 - Where a long line is cut, and that its dots are in braces just when they stand for a difference
   between rounds. Both outputs are compared with a search that tries every cut, on awkward text.
 - That an error's text is one line with no control character. It's tried on generated errors, and with

@@ -2,6 +2,7 @@
 
 import unicode
 import ./activity { Change }
+import ./direction { isolate }
 import ./figures { Arrow, Figure, Heading, NoteBox }
 import ./layout { Layout, box_margin, frame_inset, label_margin }
 
@@ -99,14 +100,16 @@ fn Canvas.draw_note(edit self, note: NoteBox) {
 
 fn box_border(width: Int) -> Text { "+{"-".repeat(width - 2)}+" }
 
-fn box_row(text: Str, width: Int) -> Text { "| {unicode.center(text, width - 2 * box_margin)} |" }
+fn box_row(text: Str, width: Int) -> Text {
+  "| {unicode.center(isolate(text), width - 2 * box_margin)} |"
+}
 
 fn Canvas.draw_arrow(edit self, arrow: Arrow, changes: [Change]) {
   from = @layout.columns[arrow.from]
   to = @layout.columns[arrow.to]
   for line in arrow.lines {
     offset = if to < from { 1 - label_margin - unicode.display_width(line) } else { label_margin }
-    @add_row(from + offset, line)
+    @add_row(from + offset, isolate(line))
   }
 
   if from == to { @add_row(from + 1, "{shaft(arrow, 4)}.") }

@@ -1,6 +1,7 @@
 // Places a drawing's lifelines, as close together as its names, labels and notes allow.
 
 import unicode
+import ./direction { isolate }
 import ./figures { Arrow, Figure, Heading, NoteBox, printable_lines }
 
 // Each level of frames takes this many columns on either side.
@@ -22,7 +23,7 @@ pub data Layout { columns: Map<Text, Int>, width: Int }
 pub fn one_line(text: Str) -> Text { printable_lines(text).join(" ") }
 
 pub fn title_of(heading: Heading) -> Text {
-  label = one_line(heading.label)
+  label = isolate(one_line(heading.label))
   if label.is_empty() { " {heading.keyword} " } else { " {heading.keyword} [{label}] " }
 }
 

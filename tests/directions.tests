@@ -15,7 +15,7 @@ fn exchange(caller: Str, callee: Str, label: Str = "go") -> Diagram {
 test "right-to-left names and Arabic digits stay in their own boxes" {
   (caller, callee, names) = each(
     ("אאא", "בבבבב", "| אאא | | בבבבב |"),
-    ("אאא", "42", "| אאא |  | 42 |"),
+    ("אאא", "42", "| אאא | | 42 |"),
     ("١", "٢٢", "| ١ |  | ٢٢ |"),
   )
 
@@ -57,9 +57,14 @@ test "a right-to-left label, heading or note doesn't mirror its row" {
 }
 
 test "a direction mark of my own is spelled out, and the description gets no other" {
-  diagram = exchange("Shop", "Bank", "גגג\u{200f}")
-  expect diagram.to_drawing().contains(`גגג\u{200f}`)
-  expect diagram.to_mermaid().contains("p1->>p2: " + `גגג\u{200f}` + "\n")
+  (label, spelled) = each(
+    ("גגג\u{200f}", `גגג\u{200f}`),
+    ("\u{2066}\u{200e}גגג\u{2069}", `\u{2066}\u{200e}גגג\u{2069}`),
+  )
+
+  diagram = exchange("Shop", "Bank", label)
+  expect diagram.to_drawing().contains(spelled)
+  expect diagram.to_mermaid().contains("p1->>p2: {spelled}\n")
 }
 
 // Each of these turns some of the text around it, unless it's kept apart.

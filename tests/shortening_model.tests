@@ -3,6 +3,7 @@
 import random { Rng }
 import seqdiagram { Diagram, Writer }
 import unicode
+import ./helpers { without_isolates }
 
 // What's shown for one character, or for one place where a loop's two rounds differ.
 data Piece { shown: Text, differs: Bool = false }
@@ -65,7 +66,7 @@ fn expect_note(diagram: Diagram, limit: Int, lines: [Text]) {
 
   width = lines.map(unicode.display_width).max() else panic("there's no line")
   expect width <= limit
-  drawing = diagram.to_drawing(limit)
+  drawing = without_isolates(diagram.to_drawing(limit))
   expect drawing.contains("+{"-".repeat(width + 2)}+")
   for line in lines { expect drawing.contains("| {unicode.center(line, width)} |") }
 }
