@@ -189,3 +189,50 @@ test "a trace keeps its names, labels and ids exactly" (
   by_hand.reply(to, from, "", id)
   expect recorded.finish() == by_hand.finish()
 }
+
+// A line of a trace. The texts go between its quotes just as they are.
+fn raw_line(kind: Str, from: Str, to: Str, id: Str, label: Str = "") -> Text {
+  trace_line(kind, from, to, label, "\"{id}\"")
+}
+
+test "a reply can't answer a call whose id has another half of a surrogate pair" {
+  lines = raw_line("call", "A", "B", "1")
+    + raw_line("call", "A", "B", `\ud800`)
+    + raw_line("reply", "B", "A", `\ud801`)
+
+  var writer = Writer.new()
+  expect writer.add_trace(lines) fails TraceError { line_number: 2, problem: :malformed(_) }
+  expect outcomes(writer.finish()) == [:unanswered]
+}
+
+test "a line whose name or id has such a half is refused, and the error names the field" {
+  (line, field) = each(
+    (raw_line("call", `\ud800`, "B", "1"), "from"),
+    (raw_line("call", "A", `x\udc00`, "1"), "to"),
+    (raw_line("call", "A", "B", `\ud800`), "id"),
+  )
+
+  var writer = Writer.new(), message = ""
+  writer.add_trace(line) catch e { message = "{e}" }
+  expect message == "line 1: \"{field}\": has half a surrogate pair"
+  expect writer.finish() == Writer.new().finish()
+}
+
+test "a whole pair is accepted, and so is a half in a label or in a field that's skipped" {
+  var recorded = Writer.new()
+  recorded.add_trace(
+    [
+      `{"kind": "call", "from": "A", "to": "B", "id": "\ud83d\ude00"}`,
+      `{"kind": "reply", "from": "B", "to": "A", "id": "😀"}`,
+      `{"kind": "call", "from": "A", "to": "B", "id": "\ufffd", "x": "\ud800"}`,
+      `{"kind": "reply", "from": "B", "to": "A", "id": "\ufffd"}`,
+      `{"kind": "call", "from": "A", "to": "B", "id": "\\ud800"}`,
+      `{"kind": "call", "from": "A", "to": "B", "label": "hi \ud83d"}`,
+    ].join("\n")
+  )
+
+  recorded.reply("B", "A", "", id: `\ud800`)
+  diagram = recorded.finish()
+  expect outcomes(diagram) == [:answered, :answered, :answered, :unanswered]
+  expect diagram.steps()[5] is :call(message, _) and message.label == "hi \u{fffd}"
+}
