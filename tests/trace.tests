@@ -236,3 +236,60 @@ test "a whole pair is accepted, and so is a half in a label or in a field that's
   expect outcomes(diagram) == [:answered, :answered, :answered, :unanswered]
   expect diagram.steps()[5] is :call(message, _) and message.label == "hi \u{fffd}"
 }
+
+// How a piece of a JSON string is written, and the UTF-16 code units that it stands for.
+const string_pieces: List<(Text, List<Int>)> = [
+  (`\ud83d`, [0xd83d]),
+  (`\uDBFF`, [0xdbff]),
+  (`\udc00`, [0xdc00]),
+  (`\udFFF`, [0xdfff]),
+  (`\ufffd`, [0xfffd]),
+  (`\ufeff`, [0xfeff]),
+  (`\u0000`, [0]),
+  (`\\`, [0x5c]),
+  (`\"`, [0x22]),
+  ("ud800", [0x75, 0x64, 0x38, 0x30, 0x30]),
+  ("\u{fffd}", [0xfffd]),
+  ("😀", [0xd83d, 0xde00]),
+]
+
+// The characters that these units stand for, with none for each half that stands alone.
+fn decode_units(units: [Int]) -> List<Char?> {
+  match units {
+    [] => []
+    [high, low, ..] if high is 0xd800..=0xdbff and low is 0xdc00..=0xdfff =>
+      [Char.of(u32(0x10000 + (high - 0xd800) * 0x400 + low - 0xdc00))] + decode_units(units[2..])
+    [unit, ..] => [Char.of(u32(unit))] + decode_units(units[1..])
+  }
+}
+
+// A name or an id is read with every character, or else its line is refused. A label never is.
+fn expect_nothing_lost(pieces: [(Text, List<Int>)], field: Int) {
+  chars = decode_units(pieces.flat_map(piece => piece.1))
+  var written: List<Text> = ["A", "B", "1", "go"], meant = copy written
+  written[field] = pieces.map(piece => piece.0).join("")
+  meant[field] = chars.map(c => "{c else '\u{fffd}'}").join("")
+  line = raw_line("call", written[0], written[1], written[2], written[3])
+  var recorded = Writer.new(), by_hand = Writer.new()
+  if field < 3 and chars.has(none) {
+    expect recorded.add_trace(line) fails TraceError { line_number: 1, problem: :malformed(_) }
+  } else {
+    recorded.add_trace(line)
+    by_hand.call(meant[0], meant[1], meant[3], meant[2])
+    recorded.reply(meant[1], meant[0], "", meant[2])
+    by_hand.reply(meant[1], meant[0], "", meant[2])
+  }
+
+  expect recorded.finish() == by_hand.finish()
+}
+
+test "however a name or an id is written, it loses no character or its line is refused" {
+  field = each(0..4)
+  for a in string_pieces {
+    expect_nothing_lost([a], field)
+    for b in string_pieces {
+      expect_nothing_lost([a, b], field)
+      for c in string_pieces { expect_nothing_lost([a, b, c], field) }
+    }
+  }
+}
