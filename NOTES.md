@@ -24,6 +24,7 @@
    braces. All else that it shows is true of every round.
 10. With a limit, no line of a label or a note is shown wider than it, marks aside.
 11. A line that fits the limit is shown just as it is without one.
+12. A trace's names and ids lose no character, or the line is refused.
 
 ## Other rules
 - The description is Mermaid's, and a trace is JSON Lines.

@@ -81,6 +81,10 @@ A bad line fails with a `TraceError` that has its number. The lines before it st
 `NaN` or a duplicate key is refused, even if that's in a field that would be skipped. Only objects
 that are nested over 100 deep aren't searched for duplicate keys.
 
+A line is refused as malformed if its `from`, `to` or `id` has half a surrogate pair, such as
+`"\ud800"`, and the error names the field. In a label, such a half is read as U+FFFD, since recorders
+often cut a label inside an emoji. In a field that's skipped, it does no harm.
+
 The text of a `Refusal` or a `TraceError` is one line that's safe to print. Each control character or
 line break in it is spelled out, as in `\u{1b}`. The names and the id in its `CallKey` are just as
 they were given.

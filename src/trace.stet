@@ -28,12 +28,24 @@ TraceError is Shown {
 // Other fields, such as a time, are skipped.
 pub fn parse_entry(line: Str) -> Entry fails json.Error {
   fields = json.parse(line)
-  Entry {
+  entry = Entry {
     kind: fields.at("kind").decode<EntryKind>(),
     from: fields.at("from").text(),
     to: fields.at("to").text(),
     label: text_or_number(fields, "label") else "",
     id: text_or_number(fields, "id"),
+  }
+
+  if json.has_lone_surrogate(line) { refuse_half_pairs(fields) }
+  entry
+}
+
+// Half a surrogate pair is read as U+FFFD, which would make different names or ids the same. A
+// label may have one, since recorders often cut a label inside an emoji.
+fn refuse_half_pairs(fields: json.Doc) fails json.Error {
+  for name in ["from", "to", "id"] {
+    field = fields.at(name)
+    if json.has_lone_surrogate(field.json()) { fail field.error("has half a surrogate pair") }
   }
 }
 
