@@ -25,6 +25,7 @@
 10. With a limit, no line of a label or a note is shown wider than it, marks aside.
 11. A line that fits the limit is shown just as it is without one.
 12. A trace's names and ids lose no character, or the line is refused.
+13. The lines of a note or a label keep their indentation in the drawing.
 
 ## Other rules
 - The description is Mermaid's, and a trace is JSON Lines.

@@ -103,6 +103,9 @@ they were given.
 A call that gets no reply is marked `(unanswered)`, and its arrow ends in a cross. One that gets a
 reply in only some branches is marked `(may go unanswered)`.
 
+In the drawing, all the lines of a note or a label start in the same column, so they keep their
+indentation. The widest line, as it's shown, is centered in its box or stands next to the sender's lifeline.
+
 Hebrew, Arabic and other right-to-left text stays in its own place in the drawing, and reads from right
 to left there. For that, a name or a line that has such letters or Arabic digits gets invisible direction
 marks, which take no columns: U+2066 and U+200E before it, and U+2069 after it. The description gets
@@ -309,6 +312,7 @@ panic rather than give a wrong answer. That the checks always pass is only teste
   Awkward text is tried in every place that takes text.
 - That right-to-left text moves nothing else in the drawing. Random text in every place is put through a
   model of Unicode's bidirectional rules, and has to look just as it would alone.
+- That the lines of a note or a label keep their indentation, on random text and every kind of arrow.
 - Where a long line is cut, and that its dots are in braces just when they stand for a difference
   between rounds. Both outputs are compared with a search that tries every cut, on awkward text.
 - That an error's text is one line with no control character. It's tried on generated errors, and with

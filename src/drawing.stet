@@ -93,24 +93,24 @@ fn Canvas.draw_note(edit self, note: NoteBox) {
     (min(first, last) - box_margin, (last - first).abs() + 2 * box_margin + 1)
   }
 
+  // The lines are centered as one block, which keeps their indentation.
+  padding = " ".repeat((width - layout.box_width(lines)) / 2)
   @add_row(left, box_border(width))
-  for line in lines { @add_row(left, box_row(line, width)) }
+  for line in lines { @add_row(left, box_row(padding + line, width)) }
   @add_row(left, box_border(width))
 }
 
 fn box_border(width: Int) -> Text { "+{"-".repeat(width - 2)}+" }
 
 fn box_row(text: Str, width: Int) -> Text {
-  "| {unicode.center(isolate(text), width - 2 * box_margin)} |"
+  "| {unicode.pad_end(isolate(text), width - 2 * box_margin)} |"
 }
 
 fn Canvas.draw_arrow(edit self, arrow: Arrow, changes: [Change]) {
   from = @layout.columns[arrow.from]
   to = @layout.columns[arrow.to]
-  for line in arrow.lines {
-    offset = if to < from { 1 - label_margin - unicode.display_width(line) } else { label_margin }
-    @add_row(from + offset, isolate(line))
-  }
+  offset = if to < from { 1 - label_margin - layout.widest(arrow.lines) } else { label_margin }
+  for line in arrow.lines { @add_row(from + offset, isolate(line)) }
 
   if from == to { @add_row(from + 1, "{shaft(arrow, 4)}.") }
 

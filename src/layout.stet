@@ -27,7 +27,7 @@ pub fn title_of(heading: Heading) -> Text {
   if label.is_empty() { " {heading.keyword} " } else { " {heading.keyword} [{label}] " }
 }
 
-fn widest(lines: [Text]) -> Int { lines.map(unicode.display_width).max() else 0 }
+pub fn widest(lines: [Text]) -> Int { lines.map(unicode.display_width).max() else 0 }
 
 // The width of the smallest box around some printable lines. On one lifeline, a box is centered.
 pub fn box_width(lines: [Text]) -> Int { widest(lines) + 2 * box_margin }

@@ -41,7 +41,7 @@ test "every kind of step is drawn" {
               | ping (unanswered)         |         |
               |------------------------------------x#
               |                         +-------------+
-              |                         |     two     |
+              |                         |    two      |
               |                         |    lines    |
               |                         +-------------+
            +-----+                    +------+  +------+
@@ -69,7 +69,7 @@ test "wide characters take two columns, and control characters are spelled out" 
     `| 名前 |       | B |`,
     `+------+       +---+`,
     `    | 日本語です |`,
-    `    |     \u{1b} |`,
+    `    | \u{1b}     |`,
     `    #<-----------|`,
   ]
 }

@@ -54,10 +54,11 @@ test "and after it's shortened" {
 
 type Place = note | call | reply | give_up
 
-// Puts a text between any two of three participants. The gaps are wider than most texts need.
+// The long name makes the gaps wider than most texts need.
+const names: List<Text> = ["A", "Billing and invoicing service", "C"]
+
 fn with_text(place: Place, from: Str, to: Str, text: Str) -> Writer {
-  var writer = Writer.new(["A", "B", "C"])
-  writer.note("B", "w".repeat(25))
+  var writer = Writer.new([names[0], names[1], names[2]])
   match place {
     :note => writer.note_across(from, to, text)
     :call => writer.call(from, to, text)
@@ -82,7 +83,6 @@ fn marked_columns(writer: Writer, limit: Int?, direction: RowDirection) -> List<
 
 test "in any place, all the lines start where the widest of them would alone" {
   var rng = random.new(33)
-  names: List<Text> = ["A", "B", "C"]
   pieces: List<Text> = ["g", "hij", " ", "語", "e\u{301}", "\t", "אב", "١"]
   for _ in 0..1000 {
     indents = List.filled_by(rng.between(2, 4), _ => rng.below(5))

@@ -68,7 +68,9 @@ fn expect_note(diagram: Diagram, limit: Int, lines: [Text]) {
   expect width <= limit
   drawing = without_isolates(diagram.to_drawing(limit))
   expect drawing.contains("+{"-".repeat(width + 2)}+")
-  for line in lines { expect drawing.contains("| {unicode.center(line, width)} |") }
+  for line in lines {
+    expect drawing.contains("| {unicode.pad_end(line, width)} |")
+  }
 }
 
 fn expect_as_the_model_has_it(text: Str, limit: Int) {
