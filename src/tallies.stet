@@ -25,6 +25,8 @@ fn Count.divides(self, height: Int) -> Bool { 0 < @kept < height }
 
 // A key has no entry if its tally is untouched.
 pub type Tallies { by_key: Map<CallKey, Tally> = Map() }
+  // Each block in the branch copies and joins these, so they're only for keys with an open call.
+  claim every _, tally in @by_key { tally.height != 0 }
 
 pub fn Tallies.new() -> Tallies { Tallies {} }
 
