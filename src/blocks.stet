@@ -70,11 +70,7 @@ pub spec fn OpenBlock.leaves_open(self, current: OpenCalls, after: OpenCalls) ->
 // open.
 pub spec fn adds_branch(earlier: OpenCalls?, current: OpenCalls, left: OpenCalls) -> Bool {
   left.agrees_with(current)
-    and if earlier is some(others) {
-      left.is_union(current, others)
-    } else {
-      identical(left, current)
-    }
+    and if earlier is some(others) { left.is_union(current, others) } else { left.is_like(current) }
 }
 
 // Ends the current branch, and sets `open` to what the next one starts from.
@@ -90,7 +86,7 @@ pub fn OpenBlock.next_branch(edit self, edit open: OpenCalls) fails Refusal {
 
   // The next branch starts afresh, and will be held to what this one left.
   claim if succeeds and old self is :alternative(on_entry, earlier) {
-    identical(open, on_entry)
+    open.is_like(on_entry)
       and self is :alternative(kept, some(left))
       and identical(kept, on_entry)
       and adds_branch(earlier, old open, left)
@@ -109,24 +105,24 @@ pub fn OpenBlock.next_branch(edit self, edit open: OpenCalls) fails Refusal {
     :optional(_) => fail :branch_in_optional
     :alternative(on_entry, left) => {
       if left is some(earlier) { merge(edit open, earlier) }
-      left = replace(edit open, copy on_entry)
+      left = open.rewind(on_entry)
     }
     :parallel(start, set_aside) => open.end_parallel_branch(start, edit set_aside)
   }
 }
 
-// Ends the last branch, and sets `open` to what's open after the block.
-pub fn OpenBlock.end(self, edit open: OpenCalls) fails Refusal {
-  claim succeeds == @may_end(old open)
-  claim if fails { identical(open, old open) }
-  claim if self is not :parallel(_, _) { open.agrees_with(old open) }
+// Ends the last branch, and sets `open` to what's open after the block. That uses the block up.
+pub fn OpenBlock.end(edit self, edit open: OpenCalls) fails Refusal {
+  claim succeeds == (old self).may_end(old open)
+  claim if fails { identical(self, old self) and identical(open, old open) }
+  claim if old self is not :parallel(_, _) { open.agrees_with(old open) }
 
-  claim if succeeds { @leaves_open(old open, open) }
+  claim if succeeds { (old self).leaves_open(old open, open) }
 
-  match self {
+  match edit self {
     :optional(on_entry) | :alternative(on_entry, none) => merge(edit open, on_entry)
     :alternative(_, some(left)) => merge(edit open, left)
-    :parallel(start, set_aside) => open.end_parallel(start, set_aside)
+    :parallel(start, set_aside) => open.end_parallel(start, edit set_aside)
   }
 }
 

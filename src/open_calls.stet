@@ -114,6 +114,31 @@ pub spec fn OpenCalls.has_same_calls(self, other: OpenCalls) -> Bool {
   identical(@stacks, other.stacks)
 }
 
+// What an optional block or an alternative has to remember of these. It leaves out the keys that
+// have no open call, of which a parallel branch may have tallied any number.
+pub fn OpenCalls.snapshot(self) -> OpenCalls {
+  claim result.has_same_calls(self)
+
+  OpenCalls { stacks: @stacks, tallies: @tallies.map(tallies => tallies.snapshot()) }
+}
+
+// Whether the two differ only in what a snapshot leaves out.
+pub spec fn OpenCalls.is_like(self, other: OpenCalls) -> Bool {
+  @has_same_calls(other) and identical(@snapshot(), other.snapshot())
+}
+
+// Starts an alternative's next branch from its snapshot, and returns what this branch left open.
+pub fn OpenCalls.rewind(edit self, on_entry: OpenCalls) -> OpenCalls {
+  claim @is_like(on_entry) and result.is_like(old self)
+
+  var left = replace(edit self, copy on_entry)
+  if edit @tallies is some(tallies) and edit left.tallies is some(above) {
+    tallies.take_emptied(edit above)
+  }
+
+  left
+}
+
 // The participants that are working on a call.
 pub fn OpenCalls.callees(self) -> Set<Text> {
   claim every name: Text { result.has(name) == @keeps_active(name) }
@@ -248,7 +273,7 @@ pub spec fn OpenCalls.has_moved_calls(
 }
 
 // Ends the last branch of a parallel block, and brings back what was set aside.
-pub fn OpenCalls.end_parallel(edit self, start: Int, take set_aside: OpenCalls) {
+pub fn OpenCalls.end_parallel(edit self, start: Int, edit set_aside: OpenCalls) {
   claim every key: CallKey {
     @count(key) == (old self).count(key) + (old set_aside).count(key)
   }
@@ -269,7 +294,7 @@ pub fn OpenCalls.end_parallel(edit self, start: Int, take set_aside: OpenCalls) 
     stacks.append(edit @stacks.get_or_insert(key, []), stack)
   }
 
-  @tallies = set_aside.tallies
+  @tallies = set_aside.tallies.take()
 }
 
 // Removes and returns the calls that, on any way through the blocks, were made at `start` or later.

@@ -24,18 +24,32 @@ fn Tally.kept(self) -> List<Int> {
 fn Count.divides(self, height: Int) -> Bool { 0 < @kept < height }
 
 // A key has no entry if its tally is untouched.
-pub type Tallies { by_key: Map<CallKey, Tally> = Map() }
+pub type Tallies {
+  by_key: Map<CallKey, Tally> = Map(),
+  // The tally that a key has whenever its stack is empty. With nothing kept, that's the same on
+  // every way through the branch, so a block needn't remember these.
+  emptied: Map<CallKey, Tally> = Map(),
+}
   // Each block in the branch copies and joins these, so they're only for keys with an open call.
   claim every _, tally in @by_key { tally.height != 0 }
 
 pub fn Tallies.new() -> Tallies { Tallies {} }
+
+// Copies just the tallies that depend on the way through the branch.
+pub fn Tallies.snapshot(self) -> Tallies { Tallies { by_key: @by_key } }
+
+// Takes over from the branch above in an alternative what a snapshot leaves out.
+pub fn Tallies.take_emptied(edit self, edit above: Tallies) {
+  swap(edit @emptied, edit above.emptied)
+}
 
 // How many calls from before the branch are still open, on each way, from the fewest to the most.
 // The branch has to have a call of its own with this key.
 pub fn Tallies.kept(self, key: CallKey) -> List<Int> { @by_key[key].kept() }
 
 fn Tallies.get(self, key: CallKey, height: Int) -> Tally {
-  @by_key.get(key) else Tally.untouched(height)
+  found = if height == 0 { @emptied.get(key) } else { @by_key.get(key) }
+  found else Tally.untouched(height)
 }
 
 fn Tallies.set(edit self, key: CallKey, take tally: Tally) {
@@ -43,6 +57,9 @@ fn Tallies.set(edit self, key: CallKey, take tally: Tally) {
   tally.counts.dedup()
   if tally == Tally.untouched(tally.height) {
     @by_key.swap_remove(key)
+  } else if tally.height == 0 {
+    @by_key.swap_remove(key)
+    @emptied[key] = tally
   } else {
     @by_key[key] = tally
   }
@@ -70,22 +87,27 @@ pub fn Tallies.follow(edit self, outer: Tallies, key: CallKey, height: Int) {
 // Counts a branch of a parallel block that's nested in this one. `out_of_reach` says how many of a
 // key's newest calls that branch couldn't answer.
 pub fn Tallies.count_branch(edit self, inner: Tallies, out_of_reach: fn(CallKey) -> Int) {
-  for key, branch in inner.by_key {
-    so_far = @get(key, branch.height_on_entry + out_of_reach(key))
-    followed = branch.counts.filter(count => count.level > 0)
-    var counts = followed.map(count => Count { ..count, level: count.level - 1 })
-    for count in so_far.counts {
-      if count.divides(branch.height_on_entry) { continue }
-
-      // This count takes in every call that the nested branch found, or else it's 0 and stays so.
-      for kept in branch.kept() {
-        closed = branch.height_on_entry - kept
-        counts.push(Count { ..count, kept: max(count.kept - closed, 0) })
-      }
-    }
-
-    @set(key, Tally { ..so_far, height: branch.height + out_of_reach(key), counts })
+  for key, branch in inner.by_key { @count_nested(key, branch, out_of_reach(key)) }
+  for key, branch in inner.emptied {
+    if not inner.by_key.has(key) { @count_nested(key, branch, out_of_reach(key)) }
   }
+}
+
+fn Tallies.count_nested(edit self, key: CallKey, branch: Tally, out_of_reach: Int) {
+  so_far = @get(key, branch.height_on_entry + out_of_reach)
+  followed = branch.counts.filter(count => count.level > 0)
+  var counts = followed.map(count => Count { ..count, level: count.level - 1 })
+  for count in so_far.counts {
+    if count.divides(branch.height_on_entry) { continue }
+
+    // This count takes in every call that the nested branch found, or else it's 0 and stays so.
+    for kept in branch.kept() {
+      closed = branch.height_on_entry - kept
+      counts.push(Count { ..count, kept: max(count.kept - closed, 0) })
+    }
+  }
+
+  @set(key, Tally { ..so_far, height: branch.height + out_of_reach, counts })
 }
 
 // Adds the ways through another branch of an alternative, which left as many calls open.

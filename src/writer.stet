@@ -187,9 +187,10 @@ fn Writer.add_entry(edit self, entry: Entry) fails Refusal {
 // Begins a block that may be skipped. It has to leave open just the calls that it found open.
 pub fn Writer.begin_optional(edit self, condition: Str) {
   claim @steps == old @steps + [:begin(:optional, condition)]
-  claim identical(@blocks, old @blocks + [:optional(old @open)]) and identical(@open, old @open)
+  claim identical(@blocks, old @blocks + [:optional((old @open).snapshot())])
+  claim identical(@open, old @open)
 
-  @begin(:optional(@open), condition)
+  @begin(:optional(@open.snapshot()), condition)
 }
 
 // Begins a block in which exactly one branch happens. Each starts from the calls that are open now,
@@ -197,10 +198,10 @@ pub fn Writer.begin_optional(edit self, condition: Str) {
 // and is held to an optional block's rule.
 pub fn Writer.begin_alternative(edit self, condition: Str) {
   claim @steps == old @steps + [:begin(:alternative, condition)]
-  claim identical(@blocks, old @blocks + [:alternative(old @open, none)])
+  claim identical(@blocks, old @blocks + [:alternative((old @open).snapshot(), none)])
   claim identical(@open, old @open)
 
-  @begin(:alternative(@open, none), condition)
+  @begin(:alternative(@open.snapshot(), none), condition)
 }
 
 // Begins a block whose branches all happen, in no set order. So a branch can't answer another's
@@ -237,7 +238,7 @@ pub fn Writer.branch(edit self, label: Str) fails Refusal {
 
   // The next branch of an alternative starts afresh, and will be held to what this one left.
   claim if succeeds and (old @blocks).last() is some(:alternative(on_entry, earlier)) {
-    identical(@open, on_entry)
+    @open.is_like(on_entry)
       and @blocks.last() is some(:alternative(kept, some(left)))
       and identical(kept, on_entry)
       and adds_branch(earlier, old @open, left)
@@ -282,7 +283,7 @@ pub fn Writer.end(edit self) fails Refusal {
     }
   }
 
-  block = @blocks.last() else fail :no_open_block
+  edit block = @blocks.last() else fail :no_open_block
   block.end(edit @open)
   @steps.push(:end(block.kind()))
   _ = @blocks.pop()

@@ -192,3 +192,25 @@ test "and wherever an alternative with one branch is nested" {
 
   expect marks_seen.size == 3
 }
+
+// Follows each reply with an alternative that does nothing, and so adds no way through the blocks.
+fn with_idle_alternatives(actions: [Action]) -> List<Action> {
+  var padded = List<Action>()
+  for action in actions {
+    padded.push(action)
+    if action is :reply(_) { padded.extend([:begin(:alternative), :branch, :end]) }
+  }
+
+  padded
+}
+
+test "and where an alternative comes after the reply that left no call open" {
+  var rng = random.new(14), marks_seen = Set<Outcome>()
+  for _ in 0..300 {
+    for actions in [nested_actions(edit rng), deep_actions(edit rng)] {
+      marks_seen.add_all(compare_with_model(with_idle_alternatives(actions)))
+    }
+  }
+
+  expect marks_seen.size == 3
+}
