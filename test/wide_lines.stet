@@ -38,4 +38,48 @@ fn wide_label() {
   if draw_in_time("a wide label", writer) != expected { panic("it was drawn wrongly") }
 }
 
-fn main() { wide_label() }
+// These reach past the last lifeline, and leave the lifelines as close together as they were.
+type WidePart = heading | branch_heading | label_in_block | reply_label
+
+fn add_wide_part(edit writer: Writer, part: WidePart) {
+  text = "x".repeat(wide)
+  match part {
+    :heading => {
+      writer.begin_optional(text)
+      writer.end()
+    }
+    :branch_heading => {
+      writer.begin_parallel("")
+      writer.branch(text)
+      writer.end()
+    }
+    :label_in_block => {
+      writer.begin_optional("")
+      writer.call("B", "B", text)
+      writer.end()
+    }
+    :reply_label => {
+      writer.call("B", "B", "")
+      writer.reply("B", "B", text + "\nshort".repeat(exchanges))
+    }
+  }
+}
+
+// The short rows are of every kind that can stand outside a frame, above the wide part and below.
+fn wide_among_short_rows(part: WidePart) {
+  var writer = Writer.new(["A", "B"])
+  for n in 0..exchanges {
+    if n == exchanges / 2 { add_wide_part(edit writer, part) }
+    writer.call("A", "B", "{n}")
+    writer.note("B", "hm")
+    writer.give_up("A", "B", "")
+    writer.call("B", "B", "")
+  }
+
+  _ = draw_in_time("a wide {part}", writer)
+}
+
+fn main() {
+  for part in WidePart.all { wide_among_short_rows(part) }
+  wide_label()
+}
