@@ -28,15 +28,23 @@ fn Canvas.new(take layout: Layout) -> Canvas {
   Canvas { layout, background }
 }
 
-fn Canvas.add_row(edit self, column: Int, overlay: Str) {
-  @add_row_over(@background, column, overlay)
+// Where the background's last mark ends. Outside the frames, one wide line can leave any number of
+// blank columns after that, which the other rows mustn't spend time on.
+fn Canvas.background_end(self) -> Int {
+  if @depth > 0 { @layout.width } else { @layout.columns.value_at(@layout.columns.size - 1) + 1 }
 }
 
-fn Canvas.add_row_over(edit self, background: [u8], column: Int, overlay: Str) {
+fn Canvas.add_row(edit self, column: Int, overlay: Str) {
+  add_row_over(edit @text, @background, @background_end(), column, overlay)
+}
+
+// The background is blank from `end` on.
+fn add_row_over(edit text: Text, background: [u8], end: Int, column: Int, overlay: Str) {
+  overlay_end = column + unicode.display_width(overlay)
   before = background[..column].utf8_lossy()
-  after = background[column + unicode.display_width(overlay)..].utf8_lossy()
-  @text.add("{before}{overlay}{after}".trim_end())
-  @text.push('\n')
+  after = background[overlay_end..max(overlay_end, end)].utf8_lossy()
+  text.add("{before}{overlay}{after}".trim_end())
+  text.push('\n')
 }
 
 fn Canvas.draw_figure(edit self, figure: Figure) {
@@ -153,5 +161,5 @@ fn Canvas.draw_border(edit self, fill: u8, heading: Heading?) {
 
   border[left] = '+'
   border[right] = '+'
-  @add_row_over(border, left + 2, heading.map(layout.title_of) else "")
+  add_row_over(edit @text, border, border.size, left + 2, heading.map(layout.title_of) else "")
 }

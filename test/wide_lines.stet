@@ -56,6 +56,7 @@ fn add_wide_part(edit writer: Writer, part: WidePart) {
     :label_in_block => {
       writer.begin_optional("")
       writer.call("B", "B", text)
+      writer.reply("B", "B", "")
       writer.end()
     }
     :reply_label => {
