@@ -1,10 +1,5 @@
 # Notes
 
-## Open questions
-- Is `{...}` enough for rule 9 when a limit cuts off a loop's values? Plain dots would hide that the
-  rounds differ, and keeping the lists would break rule 10. So the dots go in braces, which tell that
-  the rounds differ there but not how, much as `{40 values}` does.
-
 ## Rules that must always hold
 1. Expanding the loops gives me back all my messages and notes in order, each with exactly the text
    that I wrote.
@@ -36,6 +31,9 @@
 - Who is active is read from the top. So a participant that replies in one parallel branch is shown as
   idle in those below it.
 - A reply without an id answers only a call without one.
+- A reply that comes after its call was given up is treated as any other, so it's refused unless
+  another such call is open.
+- Ids are only for pairing. Neither output shows which call a reply answers.
 - Names are compared exactly, and any text is a name.
 - Only one branch of a parallel block can answer a call from before it. None of the others can if that
   branch may have answered it and called again.
@@ -53,7 +51,8 @@
 - Folding reads from the top, and takes the repeat that covers the most steps from each point.
 - In a loop, the lifelines show who is active the first time round. Rule 9 is about the steps, their
   text and their marks, and not about the lifelines.
-- Braces in my own text aren't spelled out, even if they look like a list of values.
+- Braces in my own text aren't spelled out, even if they look like a list of values. Nor is text that
+  looks like a mark.
 - A control character is spelled out, as in `\u{1b}`, in both outputs and in errors. So is a line
   separator, a text direction mark, and the backslash of text that already looks spelled out.
 - In a drawing, each name or line is ordered as it would be alone in a left-to-right row. So even in

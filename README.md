@@ -112,10 +112,12 @@ marks, which take no columns: U+2066 and U+200E before it, and U+2069 after it. 
 none, and marks that you wrote yourself are spelled out in both outputs, as in `\u{200f}`.
 
 Reading, folding and writing out 500,000 messages takes about two seconds, in about 300 MB, or 450 MB
-with `fold_alike`. Three uses of blocks cost much more as they grow:
+with `fold_alike`. Four uses of blocks cost much more as they grow:
 - Each branch takes time for each call that's open at it. If each of 5,000 alternatives has one more
   call open, with an id of its own, they take five seconds, and 10,000 take over twenty. `give_up`
   closes a call that will never be answered.
+- Blocks stay slower once many calls with ids have been open at the same time, even when all
+  are answered. After 200,000 such calls, 20,000 alternatives take about ten seconds.
 - If many blocks in a row may each answer a call and repeat it, each reply points back to all the
   earlier tries. 5,000 such blocks take 400 MB, and 10,000 take 1.5 GB.
 - If many branches of one parallel block may each answer and repeat the same call, with no ids, the
@@ -317,5 +319,9 @@ panic rather than give a wrong answer. That the checks always pass is only teste
   between rounds. Both outputs are compared with a search that tries every cut, on awkward text.
 - That an error's text is one line with no control character. It's tried on generated errors, and with
   each control character in every name and id, and at every place in a trace's line.
+- That a trace's names and ids lose no character, or their line is refused. It's tried on every short
+  string of awkward escapes.
+- That a parallel branch's answers don't slow its blocks, and that one wide line doesn't slow the other
+  rows. Scripts time both on large diagrams.
 - Active periods, the order of the participants, and that nothing panics.
 - The description is checked against expected text, but hasn't been run through Mermaid itself.
