@@ -67,6 +67,17 @@ test "a direction mark of my own is spelled out, and the description gets no oth
   expect diagram.to_mermaid().contains("p1->>p2: {spelled}\n")
 }
 
+test "the dots and the mark of a shortened right-to-left label are displayed on its right" {
+  var writer = Writer.new()
+  writer.call("A", "B", "אבגדהוזחטיךכ")
+  diagram = writer.finish()
+  shown = "אבגדהוז... (unanswered)"
+  expect diagram.to_mermaid(10).contains("\n  p1-xp2: {shown}\n")
+  drawing = diagram.to_drawing(10)
+  expect drawing.lines()[3] == "  | \u{2066}\u{200e}{shown}\u{2069} |"
+  expect displayed(drawing, each(RowDirection.all))[3] == "  | זוהדגבא... (unanswered) |"
+}
+
 // Each of these turns some of the text around it, unless it's kept apart.
 const turning: List<Text> = [
   "אב",

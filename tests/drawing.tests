@@ -1,5 +1,5 @@
 import random
-import seqdiagram { Writer }
+import seqdiagram { Period, Writer }
 import unicode
 import ./helpers { diagram_with_text, sample, text_places, without_isolates }
 import ./scripts { random_diagram, random_writer }
@@ -200,4 +200,60 @@ test "a mark follows a label's last line, or has a line of its own after a line 
   for at, line in lines.split_text("<br/>").list() {
     expect drawing.lines()[3 + at].starts_with("  | {line} ")
   }
+}
+
+test "a line break in a name or in a block's label is a space, but stays one in the description" {
+  var writer = Writer.new()
+  writer.begin_optional("cache\nmiss")
+  writer.call("Web", "Order\nService", "get")
+  writer.reply("Order\nService", "Web", "ok")
+  writer.end()
+  diagram = writer.finish()
+  expect diagram.to_drawing().contains(each("| Order Service |", "opt [cache miss]"))
+  expect diagram.to_mermaid()
+    .contains(each("\n  participant p2 as Order<br/>Service\n", "\n  opt cache<br/>miss\n"))
+}
+
+test "a name or a heading is spelled out just once, in both outputs" {
+  var writer = Writer.new(["a\u{1b}"])
+  writer.begin_parallel("b\u{1b}")
+  writer.branch("c\u{1b}")
+  writer.end()
+  diagram = writer.finish()
+  expect diagram.to_drawing().contains(each(`| a\u{1b} |`, `par [b\u{1b}]`, `and [c\u{1b}]`))
+  expect diagram.to_mermaid().lines()[1..4]
+    == [`  participant p1 as a\u{1b}`, `  par b\u{1b}`, `  and c\u{1b}`]
+}
+
+test "a block's label that's only white space is drawn, and left out of the description" {
+  (label, title) = each((" ", "opt [ ]"), ("\t", `opt [\u{9}]`), ("\n\n", "opt [ ]"))
+  var writer = Writer.new()
+  writer.begin_optional(label)
+  writer.end()
+  diagram = writer.finish()
+  expect diagram.to_drawing().contains(title)
+  expect diagram.to_mermaid() == "sequenceDiagram\n  opt\n  end\n"
+}
+
+test "in a loop, the lifelines show who is active the first time round" {
+  var writer = Writer.new()
+  for _ in 0..3 { writer.call("A", "B", "ping") }
+  diagram = writer.finish().fold_loops()
+  expect diagram.active_periods() == [Period { participant: "B", start: 0, end: none }]
+  drawing = diagram.to_drawing()
+  rows = drawing.lines()
+  expect rows[3..rows.size - 3] == [
+    `+= loop [3 times] ======|===+`,
+    `:   | ping (unanswered) |   :`,
+    `:   |------------------x#   :`,
+    `+===|===================#===+`,
+  ]
+
+  expect diagram.to_mermaid().lines()[3..] == [
+    "  loop 3 times",
+    "    p1-xp2: ping (unanswered)",
+    "    activate p2",
+    "  end",
+    "  deactivate p2",
+  ]
 }

@@ -1,5 +1,5 @@
-import seqdiagram { CallKey, Message, Note, Refusal, Writer }
-import ./helpers { outcomes }
+import seqdiagram { CallKey, Diagram, Message, Note, Refusal, Writer }
+import ./helpers { outcomes, pairing }
 
 test "a reply is paired with its call, across other steps" {
   var writer = Writer.new()
@@ -48,6 +48,22 @@ test "an id picks the call that a reply answers" {
   expect outcomes(writer.finish()) == [:answered, :unanswered]
 }
 
+fn two_replies(first_id: Str, second_id: Str) -> Diagram {
+  var writer = Writer.new()
+  writer.call("A", "B", "get x", id: "1")
+  writer.call("A", "B", "get y", id: "2")
+  writer.reply("B", "A", "200", first_id)
+  writer.reply("B", "A", "404", second_id)
+  writer.finish()
+}
+
+test "the steps say which call a reply answers, and neither output does" {
+  (in_order, swapped) = (two_replies("1", "2"), two_replies("2", "1"))
+  expect pairing(in_order) == [[0], [1]] and pairing(swapped) == [[1], [0]]
+  expect in_order.to_drawing() == swapped.to_drawing()
+  expect in_order.to_mermaid() == swapped.to_mermaid()
+}
+
 test "a call that's given up is marked, and leaves nobody active" {
   var writer = Writer.new()
   writer.call("A", "B", "ask")
@@ -74,6 +90,17 @@ test "participants stand in the order of their first mention" {
   writer.call("B", "A", "ask")
   writer.note_across("E", "D", "hello")
   expect writer.finish().participants == ["C", "A", "B", "E", "D"]
+}
+
+test "names are compared exactly, and any text is a name" {
+  var writer = Writer.new()
+  writer.call("Shop", "shop", "ask")
+  expect writer.reply("Shop", "Shop", "tell") fails :no_open_call(_)
+  writer.note("", "hm")
+  diagram = writer.finish()
+  expect diagram.participants == ["Shop", "shop", ""]
+  expect diagram.to_drawing().lines()[1].ends_with(" |  |")
+  expect diagram.to_mermaid().contains("\n  participant p3 as #32;\n")
 }
 
 expect "{Refusal.no_open_call(CallKey { caller: "A", callee: "B", id: "7" })}"

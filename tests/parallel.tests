@@ -65,6 +65,19 @@ fn maybe_retry(edit writer: Writer, calls: Int) {
   writer.end()
 }
 
+test "a reply passes over a call that an earlier branch may have answered" {
+  var writer = Writer.new()
+  writer.call("A", "B", "first")   // 0
+  writer.call("A", "B", "second")  // 1
+  writer.begin_parallel("")
+  maybe_retry(edit writer, 1)
+  writer.branch("")
+  writer.reply("B", "A", "done")
+  writer.end()
+  expect pairing(writer.finish()) == [[1], [0]]
+  expect outcomes(writer.finish()) == [:answered, :maybe_unanswered, :unanswered]
+}
+
 test "a call from before the block stays older than a branch's, if a later one may replace it" {
   var writer = Writer.new()
   writer.call("A", "B", "before")  // 0

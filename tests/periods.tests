@@ -38,6 +38,24 @@ test "each branch of an alternative starts with those who were active before it"
   ]
 }
 
+test "a participant that replies in one parallel branch is idle in those below it" {
+  var writer = Writer.new()
+  writer.call("Web", "Shop", "order")
+  writer.begin_parallel("")
+  writer.reply("Shop", "Web", "ok")
+  writer.branch("")
+  writer.call("Shop", "Bank", "charge")
+  writer.reply("Bank", "Shop", "ok")
+  writer.end()
+  diagram = writer.finish()
+  expect diagram.active_periods() == [
+    Period { participant: "Shop", start: 0, end: 2 },
+    Period { participant: "Bank", start: 4, end: 5 },
+  ]
+
+  expect diagram.to_drawing().contains("\n:    |        | charge  |     :\n")
+}
+
 test "the periods say who the writer had as active after each step" {
   var rng = random.new(2)
   for _ in 0..500 {

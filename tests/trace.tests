@@ -137,6 +137,33 @@ test "a bad line is reported by its number, and only the lines before it are add
   expect writer.finish().steps().size == 1
 }
 
+test "a reply after its give-up stops a trace" {
+  lines = `
+    {"kind": "call", "from": "Web", "to": "Shop", "id": 1}
+    {"kind": "give_up", "from": "Web", "to": "Shop", "id": 1}
+    {"kind": "reply", "from": "Shop", "to": "Web", "id": 1}
+    {"kind": "call", "from": "Web", "to": "Shop", "id": 2}
+    `
+
+  var writer = Writer.new(), message = ""
+  writer.add_trace(lines) catch e { message = "{e}" }
+  expect message == "line 3: there is no open call from Web to Shop with the id 1"
+  expect writer.finish().steps() is [:call(_, _), :give_up(_, _)]
+}
+
+test "unless another such call is open, which it then answers" {
+  lines = `
+    {"kind": "call", "from": "Web", "to": "Shop"}
+    {"kind": "give_up", "from": "Web", "to": "Shop"}
+    {"kind": "call", "from": "Web", "to": "Shop"}
+    {"kind": "reply", "from": "Shop", "to": "Web"}
+    `
+
+  var writer = Writer.new()
+  writer.add_trace(lines)
+  expect outcomes(writer.finish()) == [:unanswered, :answered]
+}
+
 fn trace_line(kind: Str, from: Str, to: Str, label: Str, id: Text?) -> Text {
   fields = "\"kind\": \"{kind}\", \"from\": \"{from}\", \"to\": \"{to}\", \"label\": \"{label}\""
   "\{{fields}, \"id\": {id else "null"}}\n"
