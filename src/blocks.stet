@@ -40,7 +40,7 @@ pub spec fn OpenBlock.has_calls_among(self, steps: [Step]) -> Bool {
 pub spec fn OpenBlock.may_branch(self, open: OpenCalls) -> Bool {
   match self {
     :optional(_) => false
-    :alternative(_, some(left)) => open.agrees_with(left)
+    :alternative(_, some(left)) => open.has_same_counts(left)
     :alternative(_, none) | :parallel(_, _) => true
   }
 }
@@ -50,7 +50,7 @@ pub spec fn OpenBlock.may_branch(self, open: OpenCalls) -> Bool {
 pub spec fn OpenBlock.may_end(self, open: OpenCalls) -> Bool {
   match self {
     :optional(others) | :alternative(others, none) | :alternative(_, some(others)) =>
-      open.agrees_with(others)
+      open.has_same_counts(others)
     :parallel(_, _) => true
   }
 }
@@ -60,7 +60,7 @@ pub spec fn OpenBlock.may_end(self, open: OpenCalls) -> Bool {
 pub spec fn OpenBlock.leaves_open(self, current: OpenCalls, after: OpenCalls) -> Bool {
   match self {
     :optional(others) | :alternative(others, none) | :alternative(_, some(others)) =>
-      after.is_union(current, others) and after.agrees_with(current)
+      after.is_union(current, others) and after.has_same_counts(current)
     :parallel(_, others) => after.is_union(current, others)
       and every key: CallKey { after.count(key) == current.count(key) + others.count(key) }
   }
@@ -69,7 +69,7 @@ pub spec fn OpenBlock.leaves_open(self, current: OpenCalls, after: OpenCalls) ->
 // Whether `left` has just the calls that an alternative's current branch or any earlier one leaves
 // open.
 pub spec fn adds_branch(earlier: OpenCalls?, current: OpenCalls, left: OpenCalls) -> Bool {
-  left.agrees_with(current)
+  left.has_same_counts(current)
     and if earlier is some(others) { left.is_union(current, others) } else { left.is_like(current) }
 }
 
@@ -115,7 +115,7 @@ pub fn OpenBlock.next_branch(edit self, edit open: OpenCalls) fails Refusal {
 pub fn OpenBlock.end(edit self, edit open: OpenCalls) fails Refusal {
   claim succeeds == (old self).may_end(old open)
   claim if fails { identical(self, old self) and identical(open, old open) }
-  claim if old self is not :parallel(_, _) { open.agrees_with(old open) }
+  claim if old self is not :parallel(_, _) { open.has_same_counts(old open) }
 
   claim if succeeds { (old self).leaves_open(old open, open) }
 

@@ -171,14 +171,14 @@ pub proof fn callee_was_called(calls: OpenCalls, steps: [Step], name: Text) {
   }
 }
 
-// Whether the same participants are active in both, for the same calls.
-pub spec fn OpenCalls.agrees_with(self, other: OpenCalls) -> Bool {
+// Whether both have as many calls open with each key, which keeps the same participants active.
+pub spec fn OpenCalls.has_same_counts(self, other: OpenCalls) -> Bool {
   every key: CallKey { @count(key) == other.count(key) }
 }
 
 // Returns a key that has more open calls in one than in the other, if there is one.
 pub fn OpenCalls.find_difference(self, other: OpenCalls) -> CallKey? {
-  claim if result is some(key) { @count(key) != other.count(key) } else { @agrees_with(other) }
+  claim if result is some(key) { @count(key) != other.count(key) } else { @has_same_counts(other) }
 
   for key, stack in @stacks {
     if stack.size != other.count(key) { return key }
@@ -194,8 +194,8 @@ pub fn OpenCalls.find_difference(self, other: OpenCalls) -> CallKey? {
 // Joins the calls that another branch left open to these, so that one later reply answers whichever
 // was made.
 pub fn OpenCalls.join(edit self, other: OpenCalls) {
-  proved require @agrees_with(other)
-  claim @agrees_with(old self) and @is_union(old self, other)
+  proved require @has_same_counts(other)
+  claim @has_same_counts(old self) and @is_union(old self, other)
 
   for key, stack in other.stacks { stacks.join(edit @stacks[key], stack) }
 
