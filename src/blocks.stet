@@ -3,15 +3,15 @@
 import ./open_calls { CallKey, OpenCalls }
 import ./refusal { Refusal }
 import ./steps { BlockKind, Step, is_call_at }
+import ./tracker { SetAside, Snapshot, Tracker }
 
 // A block that was begun and not yet ended.
 pub type OpenBlock =
-  | optional(on_entry: OpenCalls)
+  | optional(on_entry: Snapshot)
   // `left` is what the finished branches left open, or none during the first branch.
-  | alternative(on_entry: OpenCalls, left: OpenCalls?)
-  // What the finished branches left open is set aside until the block ends, because it may not have
-  // happened yet when another branch runs. `start` is the position of the block's `begin`.
-  | parallel(start: Int, set_aside: OpenCalls)
+  | alternative(on_entry: Snapshot, left: Snapshot?)
+  // `start` is the position of the block's `begin`.
+  | parallel(start: Int, set_aside: SetAside)
 
 pub fn OpenBlock.kind(self) -> BlockKind {
   match self {
@@ -24,9 +24,10 @@ pub fn OpenBlock.kind(self) -> BlockKind {
 // Whether the block remembers an open call at this position.
 pub spec fn OpenBlock.holds(self, key: CallKey, position: Int) -> Bool {
   match self {
-    :optional(calls) | :parallel(_, calls) => calls.holds(key, position)
-    :alternative(on_entry, left) =>
-      on_entry.holds(key, position) or (left is some(calls) and calls.holds(key, position))
+    :optional(on_entry) | :alternative(on_entry, none) => on_entry.open.holds(key, position)
+    :alternative(on_entry, some(left)) =>
+      on_entry.open.holds(key, position) or left.open.holds(key, position)
+    :parallel(_, set_aside) => set_aside.open.holds(key, position)
   }
 }
 
@@ -40,7 +41,7 @@ pub spec fn OpenBlock.has_calls_among(self, steps: [Step]) -> Bool {
 pub spec fn OpenBlock.may_branch(self, open: OpenCalls) -> Bool {
   match self {
     :optional(_) => false
-    :alternative(_, some(left)) => open.has_same_counts(left)
+    :alternative(_, some(left)) => open.has_same_counts(left.open)
     :alternative(_, none) | :parallel(_, _) => true
   }
 }
@@ -50,7 +51,7 @@ pub spec fn OpenBlock.may_branch(self, open: OpenCalls) -> Bool {
 pub spec fn OpenBlock.may_end(self, open: OpenCalls) -> Bool {
   match self {
     :optional(others) | :alternative(others, none) | :alternative(_, some(others)) =>
-      open.has_same_counts(others)
+      open.has_same_counts(others.open)
     :parallel(_, _) => true
   }
 }
@@ -60,73 +61,84 @@ pub spec fn OpenBlock.may_end(self, open: OpenCalls) -> Bool {
 pub spec fn OpenBlock.leaves_open(self, current: OpenCalls, after: OpenCalls) -> Bool {
   match self {
     :optional(others) | :alternative(others, none) | :alternative(_, some(others)) =>
-      after.is_union(current, others) and after.has_same_counts(current)
-    :parallel(_, others) => after.is_union(current, others)
-      and every key: CallKey { after.count(key) == current.count(key) + others.count(key) }
+      after.is_union(current, others.open) and after.has_same_counts(current)
+    :parallel(_, others) => after.is_union(current, others.open) and every key: CallKey {
+      after.count(key) == current.count(key) + others.open.count(key)
+    }
   }
 }
 
 // Whether `left` has just the calls that an alternative's current branch or any earlier one leaves
 // open.
-pub spec fn adds_branch(earlier: OpenCalls?, current: OpenCalls, left: OpenCalls) -> Bool {
-  left.has_same_counts(current)
-    and if earlier is some(others) { left.is_union(current, others) } else { left.is_like(current) }
+pub spec fn adds_branch(earlier: Snapshot?, current: Snapshot, left: Snapshot) -> Bool {
+  left.open.has_same_counts(current.open)
+    and if earlier is some(others) {
+      left.open.is_union(current.open, others.open)
+    } else {
+      identical(left, current)
+    }
 }
 
-// Ends the current branch, and sets `open` to what the next one starts from.
-pub fn OpenBlock.next_branch(edit self, edit open: OpenCalls) fails Refusal {
-  claim succeeds == (old self).may_branch(old open)
-  claim if fails { identical(self, old self) and identical(open, old open) }
+// Ends the current branch, and sets the tracker to what the next one starts from.
+pub fn OpenBlock.next_branch(edit self, edit tracker: Tracker) fails Refusal {
+  claim succeeds == (old self).may_branch(old tracker.open)
+  claim if fails {
+    identical(self, old self) and identical(tracker, old tracker)
+  }
 
   // No call is forgotten or made up.
   claim every key: CallKey, position: Int {
-    (open.holds(key, position) or @holds(key, position))
-      == ((old open).holds(key, position) or (old self).holds(key, position))
+    (tracker.open.holds(key, position) or @holds(key, position))
+      == ((old tracker.open).holds(key, position) or (old self).holds(key, position))
   }
 
   // The next branch starts afresh, and will be held to what this one left.
   claim if succeeds and old self is :alternative(on_entry, earlier) {
-    open.is_like(on_entry)
+    identical(tracker.snapshot(), on_entry)
       and self is :alternative(kept, some(left))
       and identical(kept, on_entry)
-      and adds_branch(earlier, old open, left)
+      and adds_branch(earlier, (old tracker).snapshot(), left)
   }
 
   // The next branch of a parallel block can answer calls from before the block, and no others.
   claim if old self is :parallel(start, earlier) {
     self is :parallel(kept, set_aside)
       and kept == start
-      and open.are_before(start)
-      and open.keeps_older_calls(old open, start)
-      and open.has_moved_calls(set_aside, old open, earlier)
+      and tracker.open.are_before(start)
+      and tracker.open.keeps_older_calls(old tracker.open, start)
+      and tracker.open.has_moved_calls(set_aside.open, old tracker.open, earlier.open)
   }
 
   match edit self {
     :optional(_) => fail :branch_in_optional
     :alternative(on_entry, left) => {
-      if left is some(earlier) { merge(edit open, earlier) }
-      left = open.rewind(on_entry)
+      if left is some(earlier) { merge(edit tracker, earlier) }
+      left = tracker.rewind(on_entry)
     }
-    :parallel(start, set_aside) => open.end_parallel_branch(start, edit set_aside)
+    :parallel(start, set_aside) => tracker.next_parallel_branch(start, edit set_aside)
   }
 }
 
-// Ends the last branch, and sets `open` to what's open after the block. That uses the block up.
-pub fn OpenBlock.end(edit self, edit open: OpenCalls) fails Refusal {
-  claim succeeds == (old self).may_end(old open)
-  claim if fails { identical(self, old self) and identical(open, old open) }
-  claim if old self is not :parallel(_, _) { open.has_same_counts(old open) }
+// Ends the last branch, and sets the tracker to what's open after the block. That uses the block
+// up.
+pub fn OpenBlock.end(edit self, edit tracker: Tracker) fails Refusal {
+  claim succeeds == (old self).may_end(old tracker.open)
+  claim if fails {
+    identical(self, old self) and identical(tracker, old tracker)
+  }
 
-  claim if succeeds { (old self).leaves_open(old open, open) }
+  claim if old self is not :parallel(_, _) { tracker.open.has_same_counts(old tracker.open) }
+
+  claim if succeeds { (old self).leaves_open(old tracker.open, tracker.open) }
 
   match edit self {
-    :optional(on_entry) | :alternative(on_entry, none) => merge(edit open, on_entry)
-    :alternative(_, some(left)) => merge(edit open, left)
-    :parallel(start, set_aside) => open.end_parallel(start, edit set_aside)
+    :optional(on_entry) | :alternative(on_entry, none) => merge(edit tracker, on_entry)
+    :alternative(_, some(left)) => merge(edit tracker, left)
+    :parallel(start, set_aside) => tracker.end_parallel(start, edit set_aside)
   }
 }
 
-fn merge(edit open: OpenCalls, other_branch: OpenCalls) fails Refusal {
-  if open.find_difference(other_branch) is some(key) { fail :branches_differ(key) }
-  open.join(other_branch)
+fn merge(edit tracker: Tracker, other_branch: Snapshot) fails Refusal {
+  if tracker.open.find_difference(other_branch.open) is some(key) { fail :branches_differ(key) }
+  tracker.join(other_branch)
 }

@@ -1,4 +1,4 @@
-// The calls that are waiting for a reply.
+// A collection of calls that are waiting for a reply. A Tracker has the one that a writer works on.
 
 import ./stacks { OpenCall, has_position, is_in_order }
 import ./steps { Step, is_call_at, was_called }
@@ -9,9 +9,7 @@ pub data CallKey { caller: Text, callee: Text, id: Text? }
 
 pub type OpenCalls {
   // Each key has a stack, with its newest call last. A key with no open call has no entry.
-  stacks: Map<CallKey, List<OpenCall>> = Map(),
-  // What the current branch of the innermost parallel block has done, or none outside of those.
-  tallies: Tallies? = none,
+  pub readonly stacks: Map<CallKey, List<OpenCall>> = Map(),
 }
   claim every _, stack in @stacks { not stack.is_empty() and is_in_order(stack) }
 
@@ -81,9 +79,7 @@ pub fn OpenCalls.push(edit self, key: CallKey, position: Int) {
 
   call = OpenCall { positions: [position] }
   proof stacks.latest_goes_on_top(@stack(key), call, position)
-  height = @count(key)
   @stacks.get_or_insert(key, []).push(call)
-  if edit @tallies is some(tallies) { tallies.count_step(key, height, height + 1) }
 }
 
 // Closes the newest call with this key.
@@ -101,42 +97,10 @@ pub fn OpenCalls.pop(edit self, key: CallKey) -> OpenCall? {
     }
   }
 
-  height = @count(key)
-  if height == 0 { return none }
-  call = @stacks[key].pop()
-  if @stacks[key].is_empty() { @stacks.swap_remove(key) }
-  if edit @tallies is some(tallies) { tallies.count_step(key, height, height - 1) }
+  edit stack = @stacks.get(key) else return none
+  call = stack.pop()
+  if stack.is_empty() { @stacks.swap_remove(key) }
   call
-}
-
-// Whether both have the same calls open.
-pub spec fn OpenCalls.has_same_calls(self, other: OpenCalls) -> Bool {
-  identical(@stacks, other.stacks)
-}
-
-// What an optional block or an alternative has to remember of these. It leaves out the keys that
-// have no open call, of which a parallel branch may have tallied any number.
-pub fn OpenCalls.snapshot(self) -> OpenCalls {
-  claim result.has_same_calls(self)
-
-  OpenCalls { stacks: @stacks, tallies: @tallies.map(tallies => tallies.snapshot()) }
-}
-
-// Whether the two differ only in what a snapshot leaves out.
-pub spec fn OpenCalls.is_like(self, other: OpenCalls) -> Bool {
-  @has_same_calls(other) and identical(@snapshot(), other.snapshot())
-}
-
-// Starts an alternative's next branch from its snapshot, and returns what this branch left open.
-pub fn OpenCalls.rewind(edit self, on_entry: OpenCalls) -> OpenCalls {
-  claim @is_like(on_entry) and result.is_like(old self)
-
-  var left = replace(edit self, copy on_entry)
-  if edit @tallies is some(tallies) and edit left.tallies is some(above) {
-    tallies.take_emptied(edit above)
-  }
-
-  left
 }
 
 // The participants that are working on a call.
@@ -198,41 +162,15 @@ pub fn OpenCalls.join(edit self, other: OpenCalls) {
   claim @has_same_counts(old self) and @is_union(old self, other)
 
   for key, stack in other.stacks { stacks.join(edit @stacks[key], stack) }
-
-  if edit @tallies is some(tallies) and other.tallies is some(theirs) { tallies.join(theirs) }
-}
-
-// Begins a parallel block, and returns what's set aside until it ends. That's no calls yet, but it
-// has the tallies of any parallel block around this one.
-pub fn OpenCalls.begin_parallel(edit self) -> OpenCalls {
-  set_aside = OpenCalls { tallies: @tallies.take() }
-  @tallies = @start_tallies(set_aside.tallies)
-  set_aside
-}
-
-// The tallies of a parallel branch that starts with these calls, inside any that has `outer`.
-fn OpenCalls.start_tallies(self, outer: Tallies?) -> Tallies {
-  var tallies = Tallies.new()
-  around = outer else return tallies
-  for key, stack in @stacks {
-    // No count divides a stack of one, so a call with an id of its own needn't be looked up.
-    if stack.size > 1 { tallies.follow(around, key, stack.size) }
-  }
-
-  tallies
 }
 
 // Ends a branch of the parallel block that began at `start`, and sets aside the calls that it made.
-pub fn OpenCalls.end_parallel_branch(edit self, start: Int, edit set_aside: OpenCalls) {
+// Its tallies say how those stand among the calls of the branches above it.
+pub fn OpenCalls.move_since(edit self, start: Int, edit set_aside: OpenCalls, branch: Tallies) {
   claim @has_moved_calls(set_aside, old self, old set_aside)
 
   // The next branch can't answer a call that was made in the block, and can answer the others.
   claim @are_before(start) and @keeps_older_calls(old self, start)
-
-  branch = @tallies.take() else panic("a parallel block has tallies")
-  if edit set_aside.tallies is some(outer) {
-    outer.count_branch(branch, key => set_aside.stacks.get(key)?.size else 0)
-  }
 
   taken = @take_since(start)
   for key, stack in taken.stacks {
@@ -252,8 +190,6 @@ pub fn OpenCalls.end_parallel_branch(edit self, start: Int, edit set_aside: Open
       earlier = stacks.interleave(earlier, stack, start, kept.map(count => count - kept[0]))
     }
   }
-
-  @tallies = @start_tallies(set_aside.tallies)
 }
 
 // Whether these and `set_aside` together have the same calls as the two had before.
@@ -272,42 +208,28 @@ pub spec fn OpenCalls.has_moved_calls(
   }
 }
 
-// Ends the last branch of a parallel block, and brings back what was set aside.
-pub fn OpenCalls.end_parallel(edit self, start: Int, edit set_aside: OpenCalls) {
-  claim every key: CallKey {
-    @count(key) == (old self).count(key) + (old set_aside).count(key)
-  }
+// Puts newer calls on top of these.
+pub fn OpenCalls.append(edit self, newer: OpenCalls) {
+  claim every key: CallKey { @count(key) == (old self).count(key) + newer.count(key) }
+  claim @is_union(old self, newer)
 
-  claim @is_union(old self, old set_aside)
-
-  @end_parallel_branch(start, edit set_aside)
-  spec before = self
-  for key, stack in set_aside.stacks {
+  for key, stack in newer.stacks {
     invariant every other: CallKey {
-      if set_aside.stacks.has(other) and not _rest.has(other) {
-        stacks.is_sum(@stack(other), before.stack(other), set_aside.stack(other))
+      if newer.stacks.has(other) and not _rest.has(other) {
+        stacks.is_sum(@stack(other), (old self).stack(other), newer.stack(other))
       } else {
-        @stack(other) == before.stack(other)
+        @stack(other) == (old self).stack(other)
       }
     }
 
     stacks.append(edit @stacks.get_or_insert(key, []), stack)
   }
-
-  @tallies = set_aside.tallies.take()
 }
 
 // Removes and returns the calls that, on any way through the blocks, were made at `start` or later.
 fn OpenCalls.take_since(edit self, start: Int) -> OpenCalls {
   claim every key: CallKey { @stack(key) + result.stack(key) == (old self).stack(key) }
-  claim (old self).is_union(self, result) by {
-    prove every key: CallKey {
-      stacks.is_union((old self).stack(key), @stack(key), result.stack(key))
-    } by {
-      stacks.has_position_in_parts(@stack(key), result.stack(key))
-    }
-  }
-
+  claim (old self).is_union(self, result)
   claim @are_before(start)
   claim every key: CallKey {
     every call in result.stack(key) { call.may_be_since(start) }
@@ -320,5 +242,12 @@ fn OpenCalls.take_since(edit self, start: Int) -> OpenCalls {
   }
 
   @stacks.retain((_, stack) => not stack.is_empty())
+  prove every key: CallKey { @stack(key) + taken.stack(key) == (old self).stack(key) }
+  prove every key: CallKey {
+    stacks.is_union((old self).stack(key), @stack(key), taken.stack(key))
+  } by {
+    stacks.has_position_in_parts(@stack(key), taken.stack(key))
+  }
+
   taken
 }

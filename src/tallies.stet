@@ -1,7 +1,7 @@
 // Counts how many calls from before a parallel block one of its branches has kept open. That can
 // differ from one way through the branch to another, and the open calls alone don't show how.
 
-import ./open_calls { CallKey }
+import ./open_calls { CallKey, OpenCalls }
 
 // On some way, the oldest `kept` calls of a stack are from before a parallel block, and the others
 // aren't. At `level` 0 that's the branch's own block, at 1 the parallel block around it, and so on.
@@ -23,45 +23,54 @@ fn Tally.kept(self) -> List<Int> {
 // older ones, so how many it closed doesn't say which.
 fn Count.divides(self, height: Int) -> Bool { 0 < @kept < height }
 
-// A key has no entry if its tally is untouched.
-pub type Tallies {
-  by_key: Map<CallKey, Tally> = Map(),
-  // The tally that a key has whenever its stack is empty. With nothing kept, that's the same on
-  // every way through the branch, so a block needn't remember these.
-  emptied: Map<CallKey, Tally> = Map(),
+// The tally that a nested branch starts with, if it can reach this much of the stack.
+fn Tally.nest(self, height: Int) -> Tally {
+  var inner = Tally.untouched(height)
+  for count in @counts {
+    if count.divides(height) { inner.counts.push(Count { ..count, level: count.level + 1 }) }
+  }
+
+  inner
 }
-  // Each block in the branch copies and joins these, so they're only for keys with an open call.
+
+// The tallies of the keys that have an open call. A key has no entry if its tally is untouched.
+pub type OpenTallies { by_key: Map<CallKey, Tally> = Map() }
+  // Each block in the branch copies and joins these, so answered calls mustn't pile up here.
   claim every _, tally in @by_key { tally.height != 0 }
+
+fn OpenTallies.get(self, key: CallKey, height: Int) -> Tally {
+  @by_key.get(key) else Tally.untouched(height)
+}
+
+pub type Tallies {
+  // These depend on the way through the branch, so an alternative rewinds them.
+  pub open: OpenTallies = OpenTallies {},
+  // The tally that a key has whenever its stack is empty, unless that's untouched. With nothing
+  // kept, it's the same on every way, so no block has to copy these. An entry stays when its key
+  // is called again, since an alternative may rewind to where the stack was empty.
+  when_empty: Map<CallKey, Tally> = Map(),
+}
 
 pub fn Tallies.new() -> Tallies { Tallies {} }
 
-// Copies just the tallies that depend on the way through the branch.
-pub fn Tallies.snapshot(self) -> Tallies { Tallies { by_key: @by_key } }
-
-// Takes over from the branch above in an alternative what a snapshot leaves out.
-pub fn Tallies.take_emptied(edit self, edit above: Tallies) {
-  swap(edit @emptied, edit above.emptied)
-}
-
 // How many calls from before the branch are still open, on each way, from the fewest to the most.
 // The branch has to have a call of its own with this key.
-pub fn Tallies.kept(self, key: CallKey) -> List<Int> { @by_key[key].kept() }
+pub fn Tallies.kept(self, key: CallKey) -> List<Int> { @open.by_key[key].kept() }
 
 fn Tallies.get(self, key: CallKey, height: Int) -> Tally {
-  found = if height == 0 { @emptied.get(key) } else { @by_key.get(key) }
-  found else Tally.untouched(height)
+  if height == 0 { @when_empty.get(key) else Tally.untouched(0) } else { @open.get(key, height) }
 }
 
 fn Tallies.set(edit self, key: CallKey, take tally: Tally) {
   tally.counts.sort_by(count => (count.level, count.kept))
   tally.counts.dedup()
   if tally == Tally.untouched(tally.height) {
-    @by_key.swap_remove(key)
+    @open.by_key.swap_remove(key)
   } else if tally.height == 0 {
-    @by_key.swap_remove(key)
-    @emptied[key] = tally
+    @open.by_key.swap_remove(key)
+    @when_empty[key] = tally
   } else {
-    @by_key[key] = tally
+    @open.by_key[key] = tally
   }
 }
 
@@ -72,24 +81,27 @@ pub fn Tallies.count_step(edit self, key: CallKey, before: Int, after: Int) {
   @set(key, Tally { ..tally, height: after, counts })
 }
 
-// Takes over the counts of the branch around this one that divide a stack which this one starts
-// with. `count_branch` hands them back.
-pub fn Tallies.follow(edit self, outer: Tallies, key: CallKey, height: Int) {
-  theirs = outer.by_key.get(key) else return
-  var tally = Tally.untouched(height)
-  for count in theirs.counts {
-    if count.divides(height) { tally.counts.push(Count { ..count, level: count.level + 1 }) }
+// The tallies of a parallel branch that's nested in this one, and starts with these calls. It takes
+// over the counts that divide their stacks, and `count_branch` hands those back.
+pub fn Tallies.nest(self, calls: OpenCalls) -> Tallies {
+  var inner = Tallies.new()
+  for key, stack in calls.stacks {
+    // No count divides a stack of one, so a call with an id of its own needn't be looked up.
+    if stack.size > 1 and @open.by_key.get(key) is some(outer) {
+      inner.set(key, outer.nest(stack.size))
+    }
   }
 
-  @set(key, tally)
+  inner
 }
 
-// Counts a branch of a parallel block that's nested in this one. `out_of_reach` says how many of a
-// key's newest calls that branch couldn't answer.
-pub fn Tallies.count_branch(edit self, inner: Tallies, out_of_reach: fn(CallKey) -> Int) {
-  for key, branch in inner.by_key { @count_nested(key, branch, out_of_reach(key)) }
-  for key, branch in inner.emptied {
-    if not inner.by_key.has(key) { @count_nested(key, branch, out_of_reach(key)) }
+// Counts a finished branch of a parallel block that's nested in this one. `out_of_reach` has the
+// newest calls, which that branch couldn't answer.
+pub fn Tallies.count_branch(edit self, inner: Tallies, out_of_reach: OpenCalls) {
+  for key, branch in inner.open.by_key { @count_nested(key, branch, out_of_reach.count(key)) }
+  for key, branch in inner.when_empty {
+    // A key that was called again doesn't end with an empty stack, and was counted above.
+    if not inner.open.by_key.has(key) { @count_nested(key, branch, out_of_reach.count(key)) }
   }
 }
 
@@ -111,10 +123,10 @@ fn Tallies.count_nested(edit self, key: CallKey, branch: Tally, out_of_reach: In
 }
 
 // Adds the ways through another branch of an alternative, which left as many calls open.
-pub fn Tallies.join(edit self, other: Tallies) {
-  for key in Set.of(@by_key.keys() + other.by_key.keys()) {
-    height = (@by_key.get(key) else other.by_key[key]).height
-    tally = @get(key, height)
+pub fn Tallies.join(edit self, other: OpenTallies) {
+  for key in Set.of(@open.by_key.keys() + other.by_key.keys()) {
+    height = (@open.by_key.get(key) else other.by_key[key]).height
+    tally = @open.get(key, height)
     @set(key, Tally { ..tally, counts: tally.counts + other.get(key, height).counts })
   }
 }

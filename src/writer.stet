@@ -7,19 +7,19 @@ import ./refusal { Refusal }
 import ./stacks { OpenCall }
 import ./steps { CallsBack, Message, Note, Step, is_paired, leads_to_calls, was_called }
 import ./trace { Entry, TraceError, adds_lines, is_step_of }
+import ./tracker { Tracker }
 
 // Collects a diagram one step at a time. A step that's refused changes nothing.
 pub type Writer {
   participants: Set<Text> = Set(),
   steps: List<Step> = [],
-  // The calls that a reply could answer now.
-  open: OpenCalls = OpenCalls.new(),
+  tracker: Tracker = Tracker.new(),
   // The innermost block is last.
   blocks: List<OpenBlock> = [],
 }
   // A reply only ever points back to calls that it could be the answer to.
   claim is_paired(@steps)
-  claim @open.are_among(@steps) and every block in @blocks { block.has_calls_among(@steps) }
+  claim @tracker.open.are_among(@steps) and every block in @blocks { block.has_calls_among(@steps) }
 
   // Whoever is called has a lifeline.
   claim every step in @steps {
@@ -34,7 +34,7 @@ pub type Writer {
 // Participants stand from left to right in the order of their first mention, starting with these.
 pub fn Writer.new(participants: [Str] = []) -> Writer {
   claim result.steps.is_empty() and result.blocks.is_empty()
-  claim every key: CallKey { result.open.count(key) == 0 }
+  claim every key: CallKey { result.tracker.open.count(key) == 0 }
 
   var writer = Writer {}
   for name in participants { writer.participants.add(name) }
@@ -47,14 +47,15 @@ pub fn Writer.call(edit self, from: Str, to: Str, label: Str, id: Str? = none) {
   spec key = CallKey { caller: from, callee: to, id }
 
   claim @steps == old @steps + [:call(Message { from, to, label }, :unanswered)]
-  claim @open.is_one_more(old @open, key, OpenCall { positions: [old @steps.size] })
+  claim @tracker.open.is_one_more(old @tracker.open, key, OpenCall { positions: [old @steps.size] })
   claim every other: CallKey {
-    @open.count(other) == (old @open).count(other) + if other == key { 1 } else { 0 }
+    @tracker.open.count(other)
+      == (old @tracker.open).count(other) + if other == key { 1 } else { 0 }
   }
 
   @participants.add(from)
   @participants.add(to)
-  @open.push(CallKey { caller: from, callee: to, id }, @steps.size)
+  @tracker.push(CallKey { caller: from, callee: to, id }, @steps.size)
   @steps.push(:call(Message { from, to, label }, :unanswered))
 }
 
@@ -62,8 +63,13 @@ pub fn Writer.call(edit self, from: Str, to: Str, label: Str, id: Str? = none) {
 pub fn Writer.reply(edit self, from: Str, to: Str, label: Str, id: Str? = none) fails Refusal {
   spec key = CallKey { caller: to, callee: from, id }
 
-  claim fails == ((old @open).count(key) == 0)
-  claim if fails { identical(self, old self) } else { closed_one(old @open, @open, key) }
+  claim fails == ((old @tracker.open).count(key) == 0)
+  claim if fails {
+    identical(self, old self)
+  } else {
+    closed_one(old @tracker.open, @tracker.open, key)
+  }
+
   claim if succeeds {
     @steps[..@steps.size - 1] == old @steps
       and @steps.last() is some(:reply(message, calls_back))
@@ -79,8 +85,13 @@ pub fn Writer.reply(edit self, from: Str, to: Str, label: Str, id: Str? = none) 
 pub fn Writer.give_up(edit self, from: Str, to: Str, label: Str, id: Str? = none) fails Refusal {
   spec key = CallKey { caller: from, callee: to, id }
 
-  claim fails == ((old @open).count(key) == 0)
-  claim if fails { identical(self, old self) } else { closed_one(old @open, @open, key) }
+  claim fails == ((old @tracker.open).count(key) == 0)
+  claim if fails {
+    identical(self, old self)
+  } else {
+    closed_one(old @tracker.open, @tracker.open, key)
+  }
+
   claim if succeeds {
     @steps[..@steps.size - 1] == old @steps
       and @steps.last() is some(:give_up(message, calls_back))
@@ -97,8 +108,8 @@ fn Writer.close(edit self, key: CallKey) -> CallsBack fails Refusal {
     leads_to_calls(@steps, @steps.size, result, key.caller, key.callee)
   }
 
-  call = @open.pop(key) else fail :no_open_call(key)
-  prove every position in call.positions { (old @open).holds(key, position) }
+  call = @tracker.pop(key) else fail :no_open_call(key)
+  prove every position in call.positions { (old @tracker.open).holds(key, position) }
   call.positions.map(position => @steps.size - position)
 }
 
@@ -111,9 +122,9 @@ spec fn closed_one(before: OpenCalls, after: OpenCalls, key: CallKey) -> Bool {
 // Whether the step after those of `before` closed the newest open call with this key and no other,
 // and `calls_back` leads from that step to just that call.
 spec fn Writer.closed_newest(self, before: Writer, key: CallKey, calls_back: [Int]) -> Bool {
-  before.open.stack(key).last() is some(call)
-    and before.open.is_one_more(@open, key, call)
-    and (every other in @open.stack(key) { other.is_older_than(call) })
+  before.tracker.open.stack(key).last() is some(call)
+    and before.tracker.open.is_one_more(@tracker.open, key, call)
+    and (every other in @tracker.open.stack(key) { other.is_older_than(call) })
     and calls_back.size == call.positions.size
     and every i, distance in calls_back { before.steps.size - distance == call.positions[i] }
 }
@@ -121,14 +132,15 @@ spec fn Writer.closed_newest(self, before: Writer, key: CallKey, calls_back: [In
 // Adds a note on one participant's lifeline.
 pub fn Writer.note(edit self, over: Str, text: Str) {
   claim @steps == old @steps + [:note(Note { first: over, last: over, text })]
-  claim identical(@open, old @open)
+  claim identical(@tracker, old @tracker)
 
   @note_across(over, over, text)
 }
 
 // Adds a note that reaches from one participant's lifeline to another's.
 pub fn Writer.note_across(edit self, first: Str, last: Str, text: Str) {
-  claim @steps == old @steps + [:note(Note { first, last, text })] and identical(@open, old @open)
+  claim @steps == old @steps + [:note(Note { first, last, text })]
+    and identical(@tracker, old @tracker)
 
   @participants.add(first)
   @participants.add(last)
@@ -164,7 +176,7 @@ fn Writer.add_entry(edit self, entry: Entry) fails Refusal {
     CallKey { caller: entry.from, callee: entry.to, id: entry.id }
   }
 
-  claim fails == (entry.kind != :call and (old @open).count(key) == 0)
+  claim fails == (entry.kind != :call and (old @tracker.open).count(key) == 0)
   claim if fails { identical(self, old self) }
   claim if succeeds {
     @steps[..@steps.size - 1] == old @steps
@@ -173,7 +185,7 @@ fn Writer.add_entry(edit self, entry: Entry) fails Refusal {
       and if step is :reply(_, calls_back) | :give_up(_, calls_back) {
         @closed_newest(old self, key, calls_back)
       } else {
-        @open.is_one_more(old @open, key, OpenCall { positions: [old @steps.size] })
+        @tracker.open.is_one_more(old @tracker.open, key, OpenCall { positions: [old @steps.size] })
       }
   }
 
@@ -187,10 +199,10 @@ fn Writer.add_entry(edit self, entry: Entry) fails Refusal {
 // Begins a block that may be skipped. It has to leave open just the calls that it found open.
 pub fn Writer.begin_optional(edit self, condition: Str) {
   claim @steps == old @steps + [:begin(:optional, condition)]
-  claim identical(@blocks, old @blocks + [:optional((old @open).snapshot())])
-  claim identical(@open, old @open)
+  claim identical(@blocks, old @blocks + [:optional((old @tracker).snapshot())])
+  claim identical(@tracker, old @tracker)
 
-  @begin(:optional(@open.snapshot()), condition)
+  @begin(:optional(@tracker.snapshot()), condition)
 }
 
 // Begins a block in which exactly one branch happens. Each starts from the calls that are open now,
@@ -198,22 +210,23 @@ pub fn Writer.begin_optional(edit self, condition: Str) {
 // and is held to an optional block's rule.
 pub fn Writer.begin_alternative(edit self, condition: Str) {
   claim @steps == old @steps + [:begin(:alternative, condition)]
-  claim identical(@blocks, old @blocks + [:alternative((old @open).snapshot(), none)])
-  claim identical(@open, old @open)
+  claim identical(@blocks, old @blocks + [:alternative((old @tracker).snapshot(), none)])
+  claim identical(@tracker, old @tracker)
 
-  @begin(:alternative(@open.snapshot(), none), condition)
+  @begin(:alternative(@tracker.snapshot(), none), condition)
 }
 
 // Begins a block whose branches all happen, in no set order. So a branch can't answer another's
 // call, and only one of them can answer a call from before the block.
 pub fn Writer.begin_parallel(edit self, label: Str) {
   claim @steps == old @steps + [:begin(:parallel, label)]
-  claim identical(@blocks[..@blocks.size - 1], old @blocks) and @open.has_same_calls(old @open)
+  claim identical(@blocks[..@blocks.size - 1], old @blocks)
+    and identical(@tracker.open, old @tracker.open)
   claim @blocks.last() is some(:parallel(start, set_aside))
     and start == old @steps.size
-    and every key: CallKey { set_aside.count(key) == 0 }
+    and every key: CallKey { set_aside.open.count(key) == 0 }
 
-  set_aside = @open.begin_parallel()
+  set_aside = @tracker.begin_parallel()
   @begin(:parallel(@steps.size, set_aside), label)
 }
 
@@ -227,7 +240,7 @@ fn Writer.begin(edit self, take block: OpenBlock, label: Str) {
 // Ends a branch of the innermost block, and starts its next.
 pub fn Writer.branch(edit self, label: Str) fails Refusal {
   claim if fails { identical(self, old self) }
-  claim succeeds == ((old @blocks).last() is some(block) and block.may_branch(old @open))
+  claim succeeds == ((old @blocks).last() is some(block) and block.may_branch(old @tracker.open))
   claim if succeeds {
     identical(@blocks[..@blocks.size - 1], (old @blocks)[..old @blocks.size - 1])
   }
@@ -238,38 +251,41 @@ pub fn Writer.branch(edit self, label: Str) fails Refusal {
 
   // The next branch of an alternative starts afresh, and will be held to what this one left.
   claim if succeeds and (old @blocks).last() is some(:alternative(on_entry, earlier)) {
-    @open.is_like(on_entry)
+    identical(@tracker.snapshot(), on_entry)
       and @blocks.last() is some(:alternative(kept, some(left)))
       and identical(kept, on_entry)
-      and adds_branch(earlier, old @open, left)
+      and adds_branch(earlier, (old @tracker).snapshot(), left)
   }
 
   // The next branch of a parallel block can answer calls from before the block, and no others.
   claim if (old @blocks).last() is some(:parallel(start, earlier)) {
     @blocks.last() is some(:parallel(kept, set_aside))
       and kept == start
-      and @open.are_before(start)
-      and @open.keeps_older_calls(old @open, start)
-      and @open.has_moved_calls(set_aside, old @open, earlier)
+      and @tracker.open.are_before(start)
+      and @tracker.open.keeps_older_calls(old @tracker.open, start)
+      and @tracker.open.has_moved_calls(set_aside.open, old @tracker.open, earlier.open)
   }
 
   edit block = @blocks.last() else fail :no_open_block
-  block.next_branch(edit @open)
+  block.next_branch(edit @tracker)
   @steps.push(:branch(block.kind(), label))
 }
 
 // Ends the innermost block.
 pub fn Writer.end(edit self) fails Refusal {
   claim if fails { identical(self, old self) }
-  claim succeeds == ((old @blocks).last() is some(block) and block.may_end(old @open))
+  claim succeeds == ((old @blocks).last() is some(block) and block.may_end(old @tracker.open))
   claim if succeeds { identical(@blocks, (old @blocks)[..old @blocks.size - 1]) }
   claim if succeeds and (old @blocks).last() is some(block) {
-    @steps == old @steps + [:end(block.kind())] and block.leaves_open(old @open, @open)
+    @steps == old @steps + [:end(block.kind())]
+      and block.leaves_open(old @tracker.open, @tracker.open)
   }
 
   // Whoever is active after an alternative was active at the end of its earlier branches, too.
   claim if succeeds and (old @blocks).last() is some(:alternative(_, some(left))) {
-    every name: Text { @open.keeps_active(name) == left.keeps_active(name) }
+    every name: Text {
+      @tracker.open.keeps_active(name) == left.open.keeps_active(name)
+    }
   }
 
   // After a block that may be skipped, each call from before it is open on some way, and no more
@@ -277,37 +293,41 @@ pub fn Writer.end(edit self) fails Refusal {
   claim if succeeds
       and (old @blocks).last() is some(:optional(before) | :alternative(before, none)) {
     every key: CallKey {
-      @open.count(key) == before.count(key) and every position: Int {
-        if before.holds(key, position) { @open.holds(key, position) }
+      @tracker.open.count(key) == before.open.count(key) and every position: Int {
+        if before.open.holds(key, position) { @tracker.open.holds(key, position) }
       }
     }
   }
 
   edit block = @blocks.last() else fail :no_open_block
-  block.end(edit @open)
+  block.end(edit @tracker)
   @steps.push(:end(block.kind()))
   _ = @blocks.pop()
 }
 
 // The participants that are working on a call now, from left to right.
 pub fn Writer.active(self) -> List<Text> {
-  claim every name: Text { result.has(name) == is_active(@open, @blocks, name) }
+  claim every name: Text { result.has(name) == is_active(@tracker.open, @blocks, name) }
 
-  var callees = @open.callees()
+  var callees = @tracker.open.callees()
   for at, block in @blocks {
-    invariant every name: Text { callees.has(name) == is_active(@open, @blocks[..at], name) }
+    invariant every name: Text {
+      callees.has(name) == is_active(@tracker.open, @blocks[..at], name)
+    }
 
-    if block is :parallel(_, set_aside) { callees.add_all(set_aside.callees()) }
+    if block is :parallel(_, set_aside) { callees.add_all(set_aside.open.callees()) }
   }
 
   prove every name: Text {
-    if is_active(@open, @blocks, name) { @participants.has(name) }
+    if is_active(@tracker.open, @blocks, name) { @participants.has(name) }
   } by {
-    callee_was_called(@open, @steps, name)
+    callee_was_called(@tracker.open, @steps, name)
     prove every block in @blocks {
-      if block is :parallel(_, calls) and calls.keeps_active(name) { was_called(@steps, name) }
+      if block is :parallel(_, set_aside) and set_aside.open.keeps_active(name) {
+        was_called(@steps, name)
+      }
     } by {
-      if block is :parallel(_, calls) { callee_was_called(calls, @steps, name) }
+      if block is :parallel(_, set_aside) { callee_was_called(set_aside.open, @steps, name) }
     }
   }
 
@@ -317,7 +337,7 @@ pub fn Writer.active(self) -> List<Text> {
 // Whether a participant has an open call, in this branch or in a parallel one above it.
 spec fn is_active(open: OpenCalls, blocks: [OpenBlock], name: Text) -> Bool {
   open.keeps_active(name) or any block in blocks {
-    block is :parallel(_, set_aside) and set_aside.keeps_active(name)
+    block is :parallel(_, set_aside) and set_aside.open.keeps_active(name)
   }
 }
 
@@ -325,10 +345,10 @@ spec fn is_active(open: OpenCalls, blocks: [OpenBlock], name: Text) -> Bool {
 pub fn Writer.finish(take self) -> Diagram fails Refusal {
   claim fails == (old @blocks.size > 0)
   claim if succeeds {
-    is_marked(old @steps, expanded(result.items), (old @open).positions())
+    is_marked(old @steps, expanded(result.items), (old @tracker.open).positions())
   }
 
   if not @blocks.is_empty() { fail :unclosed_block }
-  mark_outcomes(edit @steps, @open.positions())
+  mark_outcomes(edit @steps, @tracker.open.positions())
   Diagram.of(@participants.keys(), take @steps)
 }
