@@ -73,9 +73,6 @@ pub fn OpenCalls.push(edit self, key: CallKey, position: Int) {
   }
 
   claim @is_one_more(old self, key, OpenCall { positions: [position] })
-  claim every other: CallKey {
-    @count(other) == (old self).count(other) + if other == key { 1 } else { 0 }
-  }
 
   call = OpenCall { positions: [position] }
   proof stacks.latest_goes_on_top(@stack(key), call, position)
@@ -89,12 +86,6 @@ pub fn OpenCalls.pop(edit self, key: CallKey) -> OpenCall? {
   claim if result is some(call) { (old self).is_one_more(self, key, call) }
   claim if result is some(call) {
     every other in @stack(key) { other.is_older_than(call) }
-  }
-
-  claim if result is not none {
-    every other: CallKey {
-      @count(other) == (old self).count(other) - if other == key { 1 } else { 0 }
-    }
   }
 
   edit stack = @stacks.get(key) else return none

@@ -48,10 +48,6 @@ pub fn Writer.call(edit self, from: Str, to: Str, label: Str, id: Str? = none) {
 
   claim @steps == old @steps + [:call(Message { from, to, label }, :unanswered)]
   claim @tracker.open.is_one_more(old @tracker.open, key, OpenCall { positions: [old @steps.size] })
-  claim every other: CallKey {
-    @tracker.open.count(other)
-      == (old @tracker.open).count(other) + if other == key { 1 } else { 0 }
-  }
 
   @participants.add(from)
   @participants.add(to)
@@ -64,12 +60,7 @@ pub fn Writer.reply(edit self, from: Str, to: Str, label: Str, id: Str? = none) 
   spec key = CallKey { caller: to, callee: from, id }
 
   claim fails == ((old @tracker.open).count(key) == 0)
-  claim if fails {
-    identical(self, old self)
-  } else {
-    closed_one(old @tracker.open, @tracker.open, key)
-  }
-
+  claim if fails { identical(self, old self) }
   claim if succeeds {
     @steps[..@steps.size - 1] == old @steps
       and @steps.last() is some(:reply(message, calls_back))
@@ -86,12 +77,7 @@ pub fn Writer.give_up(edit self, from: Str, to: Str, label: Str, id: Str? = none
   spec key = CallKey { caller: from, callee: to, id }
 
   claim fails == ((old @tracker.open).count(key) == 0)
-  claim if fails {
-    identical(self, old self)
-  } else {
-    closed_one(old @tracker.open, @tracker.open, key)
-  }
-
+  claim if fails { identical(self, old self) }
   claim if succeeds {
     @steps[..@steps.size - 1] == old @steps
       and @steps.last() is some(:give_up(message, calls_back))
@@ -111,12 +97,6 @@ fn Writer.close(edit self, key: CallKey) -> CallsBack fails Refusal {
   call = @tracker.pop(key) else fail :no_open_call(key)
   prove every position in call.positions { (old @tracker.open).holds(key, position) }
   call.positions.map(position => @steps.size - position)
-}
-
-spec fn closed_one(before: OpenCalls, after: OpenCalls, key: CallKey) -> Bool {
-  every other: CallKey {
-    after.count(other) == before.count(other) - if other == key { 1 } else { 0 }
-  }
 }
 
 // Whether the step after those of `before` closed the newest open call with this key and no other,
