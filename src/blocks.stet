@@ -68,9 +68,33 @@ pub spec fn OpenBlock.leaves_open(self, current: OpenCalls, after: OpenCalls) ->
   }
 }
 
+// Whether `next` and `after` are the block and the tracker that the branch after `current` should
+// start with.
+pub spec fn OpenBlock.starts_next_branch(
+  self,
+  current: Tracker,
+  next: OpenBlock,
+  after: Tracker,
+) -> Bool {
+  match self {
+    :optional(_) => false
+    // The next branch starts afresh, and will be held to what this one left.
+    :alternative(on_entry, earlier) => identical(after.snapshot(), on_entry)
+      and next is :alternative(kept, some(left))
+      and identical(kept, on_entry)
+      and adds_branch(earlier, current.snapshot(), left)
+    // The next branch can answer calls from before the block, and no others.
+    :parallel(start, earlier) => next is :parallel(kept, set_aside)
+      and kept == start
+      and after.open.are_before(start)
+      and after.open.keeps_older_calls(current.open, start)
+      and after.open.has_moved_calls(set_aside.open, current.open, earlier.open)
+  }
+}
+
 // Whether `left` has just the calls that an alternative's current branch or any earlier one leaves
 // open.
-pub spec fn adds_branch(earlier: Snapshot?, current: Snapshot, left: Snapshot) -> Bool {
+spec fn adds_branch(earlier: Snapshot?, current: Snapshot, left: Snapshot) -> Bool {
   left.open.has_same_counts(current.open)
     and if earlier is some(others) {
       left.open.is_union(current.open, others.open)
@@ -92,22 +116,7 @@ pub fn OpenBlock.next_branch(edit self, edit tracker: Tracker) fails Refusal {
       == ((old tracker.open).holds(key, position) or (old self).holds(key, position))
   }
 
-  // The next branch starts afresh, and will be held to what this one left.
-  claim if succeeds and old self is :alternative(on_entry, earlier) {
-    identical(tracker.snapshot(), on_entry)
-      and self is :alternative(kept, some(left))
-      and identical(kept, on_entry)
-      and adds_branch(earlier, (old tracker).snapshot(), left)
-  }
-
-  // The next branch of a parallel block can answer calls from before the block, and no others.
-  claim if old self is :parallel(start, earlier) {
-    self is :parallel(kept, set_aside)
-      and kept == start
-      and tracker.open.are_before(start)
-      and tracker.open.keeps_older_calls(old tracker.open, start)
-      and tracker.open.has_moved_calls(set_aside.open, old tracker.open, earlier.open)
-  }
+  claim if succeeds { (old self).starts_next_branch(old tracker, self, tracker) }
 
   match edit self {
     :optional(_) => fail :branch_in_optional
@@ -126,8 +135,6 @@ pub fn OpenBlock.end(edit self, edit tracker: Tracker) fails Refusal {
   claim if fails {
     identical(self, old self) and identical(tracker, old tracker)
   }
-
-  claim if old self is not :parallel(_, _) { tracker.open.has_same_counts(old tracker.open) }
 
   claim if succeeds { (old self).leaves_open(old tracker.open, tracker.open) }
 

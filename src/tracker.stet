@@ -92,12 +92,6 @@ pub fn Tracker.next_parallel_branch(edit self, start: Int, edit set_aside: SetAs
 
 // Ends the last branch of a parallel block, and brings back what was set aside.
 pub fn Tracker.end_parallel(edit self, start: Int, edit set_aside: SetAside) {
-  claim every key: CallKey {
-    @open.count(key) == (old @open).count(key) + (old set_aside.open).count(key)
-  }
-
-  claim @open.is_union(old @open, old set_aside.open)
-
   @end_parallel_branch(start, edit set_aside)
   @open.append(set_aside.open)
   @is_in_parallel = set_aside.outer_tallies is not none

@@ -1,4 +1,4 @@
-import ./blocks { OpenBlock, adds_branch }
+import ./blocks { OpenBlock }
 import ./diagram { Diagram }
 import ./loops { expanded }
 import ./open_calls { CallKey, OpenCalls, callee_was_called }
@@ -227,23 +227,8 @@ pub fn Writer.branch(edit self, label: Str) fails Refusal {
 
   claim if succeeds and (old @blocks).last() is some(block) {
     @steps == old @steps + [:branch(block.kind(), label)]
-  }
-
-  // The next branch of an alternative starts afresh, and will be held to what this one left.
-  claim if succeeds and (old @blocks).last() is some(:alternative(on_entry, earlier)) {
-    identical(@tracker.snapshot(), on_entry)
-      and @blocks.last() is some(:alternative(kept, some(left)))
-      and identical(kept, on_entry)
-      and adds_branch(earlier, (old @tracker).snapshot(), left)
-  }
-
-  // The next branch of a parallel block can answer calls from before the block, and no others.
-  claim if (old @blocks).last() is some(:parallel(start, earlier)) {
-    @blocks.last() is some(:parallel(kept, set_aside))
-      and kept == start
-      and @tracker.open.are_before(start)
-      and @tracker.open.keeps_older_calls(old @tracker.open, start)
-      and @tracker.open.has_moved_calls(set_aside.open, old @tracker.open, earlier.open)
+      and @blocks.last() is some(next)
+      and block.starts_next_branch(old @tracker, next, @tracker)
   }
 
   edit block = @blocks.last() else fail :no_open_block
