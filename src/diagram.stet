@@ -1,6 +1,6 @@
 import ./activity { Period }
 import ./drawing
-import ./figures { list_figures }
+import ./figures { Picture }
 import ./loops { Item, expanded, has_whole_loops, hides_nothing }
 import ./mermaid
 import ./steps { Step, is_paired }
@@ -52,12 +52,12 @@ pub fn Diagram.active_periods(self) -> List<Period> { activity.periods(@steps())
 // The diagram as a line-based description, in Mermaid's syntax. With a `max_label_width`, it shows
 // the same shortened text as the drawing does.
 pub fn Diagram.to_mermaid(self, max_label_width: Int? = none) -> Text {
-  mermaid.describe(@participants, list_figures(@items, max_label_width))
+  mermaid.describe(Picture.of(@participants, @items, max_label_width))
 }
 
 // The diagram as a plain text drawing. A lifeline is | where it's idle, and # where it's active.
 // Each line of a note or of a message's label is shortened to `max_label_width` columns, not
 // counting its mark. A limit under 10 counts as 10.
 pub fn Diagram.to_drawing(self, max_label_width: Int? = none) -> Text {
-  drawing.draw(@participants, list_figures(@items, max_label_width))
+  drawing.draw(Picture.of(@participants, @items, max_label_width))
 }

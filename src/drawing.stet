@@ -1,20 +1,19 @@
 // Draws a diagram in plain text, with vertical lifelines.
 
 import unicode
-import ./activity { Change }
 import ./direction { isolate }
-import ./figures { Arrow, Figure, Heading, NoteBox }
+import ./figures { Arrow, Figure, Heading, LifelineChange, NoteBox, Picture }
 import ./layout { Layout, box_margin, frame_inset, label_margin }
 
 const idle: u8 = '|'
 const active: u8 = '#'
 const frame_side: u8 = ':'
 
-pub fn draw(participants: [Text], figures: [Figure]) -> Text {
-  var canvas = Canvas.new(Layout.of(participants, figures))
-  canvas.draw_names()
-  for figure in figures { canvas.draw_figure(figure) }
-  canvas.draw_names()
+pub fn draw(picture: Picture) -> Text {
+  var canvas = Canvas.new(Layout.of(picture))
+  canvas.draw_names(picture.names)
+  for figure in picture.figures { canvas.draw_figure(figure) }
+  canvas.draw_names(picture.names)
   canvas.text
 }
 
@@ -24,14 +23,14 @@ type Canvas { layout: Layout, background: List<u8>, depth: Int = 0, text: Text =
 
 fn Canvas.new(take layout: Layout) -> Canvas {
   var background = List.filled(layout.width, u8(' '))
-  for _, column in layout.columns { background[column] = idle }
+  for column in layout.columns { background[column] = idle }
   Canvas { layout, background }
 }
 
 // Where the background's last mark ends. Outside the frames, one wide line can leave any number of
 // blank columns after that, which the other rows mustn't spend time on.
 fn Canvas.background_end(self) -> Int {
-  if @depth > 0 { @layout.width } else { @layout.columns.value_at(@layout.columns.size - 1) + 1 }
+  if @depth > 0 { @layout.width } else { @layout.columns[@layout.columns.size - 1] + 1 }
 }
 
 fn Canvas.add_row(edit self, column: Int, overlay: Str) {
@@ -70,25 +69,25 @@ fn Canvas.draw_figure(edit self, figure: Figure) {
   }
 }
 
-fn Canvas.apply(edit self, changes: [Change]) {
+fn Canvas.apply(edit self, changes: [LifelineChange]) {
   for change in changes {
-    @background[@layout.columns[change.participant]] = if change.after > 0 { active } else { idle }
+    @background[@layout.columns[change.lifeline]] = if change.after > 0 { active } else { idle }
   }
 }
 
-fn Canvas.draw_names(edit self) {
-  if @layout.columns.is_empty() { return }
-  var border = "", names = "", drawn_to = 0
-  for name, column in @layout.columns {
+fn Canvas.draw_names(edit self, names: [List<Text>]) {
+  if names.is_empty() { return }
+  var border = "", row = "", drawn_to = 0
+  for lifeline, name in names {
     shown = layout.one_line(name)
     width = layout.box_width([shown])
-    gap = " ".repeat(column - width / 2 - drawn_to)
+    gap = " ".repeat(@layout.columns[lifeline] - width / 2 - drawn_to)
     border.add(gap + box_border(width))
-    names.add(gap + box_row(shown, width))
+    row.add(gap + box_row(shown, width))
     drawn_to += gap.size + width
   }
 
-  @text.add("{border}\n{names}\n{border}\n")
+  @text.add("{border}\n{row}\n{border}\n")
 }
 
 fn Canvas.draw_note(edit self, note: NoteBox) {
@@ -114,7 +113,7 @@ fn box_row(text: Str, width: Int) -> Text {
   "| {unicode.pad_end(isolate(text), width - 2 * box_margin)} |"
 }
 
-fn Canvas.draw_arrow(edit self, arrow: Arrow, changes: [Change]) {
+fn Canvas.draw_arrow(edit self, arrow: Arrow, changes: [LifelineChange]) {
   from = @layout.columns[arrow.from]
   to = @layout.columns[arrow.to]
   offset = if to < from { 1 - label_margin - layout.widest(arrow.lines) } else { label_margin }

@@ -1,21 +1,19 @@
 // Writes a diagram as a line-based description, in Mermaid's syntax.
 
-import ./activity { Change }
-import ./figures { Arrow, Figure, Heading, printable_lines }
+import ./figures { Arrow, Figure, Heading, Lifeline, LifelineChange, Picture }
 
-pub fn describe(participants: [Text], figures: [Figure]) -> Text {
+pub fn describe(picture: Picture) -> Text {
   // Statements name participants by ids, since a name may be a keyword or hold an arrow.
-  var script = Script {}
-  for index, name in participants {
-    script.ids[name] = "p{index + 1}"
-    script.add_line("participant p{index + 1} as {escape(name)}")
+  var script = Script { ids: List.filled_by(picture.names.size, lifeline => "p{lifeline + 1}") }
+  for lifeline, name in picture.names {
+    script.add_line("participant {script.ids[lifeline]} as {escape_lines(name)}")
   }
 
-  for figure in figures { script.add_figure(figure) }
+  for figure in picture.figures { script.add_figure(figure) }
 
   // Mermaid only draws an activation once it has ended.
-  script.deactivate(script.depths.map((participant, before) => Change {
-    participant,
+  script.deactivate(script.depths.map((lifeline, before) => LifelineChange {
+    lifeline,
     before,
     after: 0,
   }))
@@ -24,10 +22,10 @@ pub fn describe(participants: [Text], figures: [Figure]) -> Text {
 }
 
 type Script {
+  ids: List<Text>,
   text: Text = "sequenceDiagram\n",
   nesting: Int = 1,
-  ids: Map<Text, Text> = Map(),
-  depths: Map<Text, Int> = Map(),
+  depths: Map<Lifeline, Int> = Map(),
 }
 
 fn Script.add_line(edit self, statement: Str) { @text.add("{"  ".repeat(@nesting)}{statement}\n") }
@@ -60,22 +58,22 @@ fn Script.add_figure(edit self, figure: Figure) {
 }
 
 fn Script.open(edit self, heading: Heading) {
-  label = if heading.label.is_blank() { "" } else { " {escape(heading.label)}" }
+  label = if heading.is_blank { "" } else { " {escape_lines(heading.lines)}" }
   @add_line("{heading.keyword}{label}")
   @nesting += 1
 }
 
-fn Script.activate(edit self, changes: [Change]) {
+fn Script.activate(edit self, changes: [LifelineChange]) {
   for change in changes {
-    for _ in change.before..change.after { @add_line("activate {@ids[change.participant]}") }
-    @depths[change.participant] = change.after
+    for _ in change.before..change.after { @add_line("activate {@ids[change.lifeline]}") }
+    @depths[change.lifeline] = change.after
   }
 }
 
-fn Script.deactivate(edit self, changes: [Change]) {
+fn Script.deactivate(edit self, changes: [LifelineChange]) {
   for change in changes {
-    for _ in change.after..change.before { @add_line("deactivate {@ids[change.participant]}") }
-    @depths[change.participant] = change.after
+    for _ in change.after..change.before { @add_line("deactivate {@ids[change.lifeline]}") }
+    @depths[change.lifeline] = change.after
   }
 }
 
@@ -85,8 +83,6 @@ fn operator(arrow: Arrow) -> Text {
 
 // These would end a statement, or start a comment, an option such as "wrap:", HTML or a formula.
 const special = ascii_set("#;%:<>&$")
-
-fn escape(text: Str) -> Text { escape_lines(printable_lines(text)) }
 
 fn escape_lines(lines: [Text]) -> Text {
   escaped = lines.map(escape_line).join("<br/>")
