@@ -3,7 +3,7 @@
 import unicode
 import ./direction { isolate }
 import ./figures { Arrow, Figure, Heading, LifelineChange, NoteBox, Picture }
-import ./layout { Layout, box_margin, frame_inset, label_margin }
+import ./layout { BoxPlace, Layout, box_margin, self_arrow_width }
 
 const idle: u8 = '|'
 const active: u8 = '#'
@@ -79,80 +79,72 @@ fn Canvas.draw_names(edit self, names: [List<Text>]) {
   if names.is_empty() { return }
   var border = "", row = "", drawn_to = 0
   for lifeline, name in names {
-    shown = layout.one_line(name)
-    width = layout.box_width([shown])
-    gap = " ".repeat(@layout.columns[lifeline] - width / 2 - drawn_to)
-    border.add(gap + box_border(width))
-    row.add(gap + box_row(shown, width))
-    drawn_to += gap.size + width
+    box = @layout.place_name(lifeline, name)
+    gap = " ".repeat(box.left - drawn_to)
+    border.add(gap + box_border(box))
+    row.add(gap + box_row(box, layout.one_line(name)))
+    drawn_to = box.left + box.width
   }
 
   @text.add("{border}\n{row}\n{border}\n")
 }
 
 fn Canvas.draw_note(edit self, note: NoteBox) {
-  first = @layout.columns[note.first]
-  last = @layout.columns[note.last]
-  lines = note.lines
-  (left, width) = if first == last {
-    (first - layout.box_width(lines) / 2, layout.box_width(lines))
-  } else {
-    (min(first, last) - box_margin, (last - first).abs() + 2 * box_margin + 1)
-  }
-
-  // The lines are centered as one block, which keeps their indentation.
-  padding = " ".repeat((width - layout.box_width(lines)) / 2)
-  @add_row(left, box_border(width))
-  for line in lines { @add_row(left, box_row(padding + line, width)) }
-  @add_row(left, box_border(width))
+  box = @layout.place_note(note)
+  @add_row(box.left, box_border(box))
+  for line in note.lines { @add_row(box.left, box_row(box, line)) }
+  @add_row(box.left, box_border(box))
 }
 
-fn box_border(width: Int) -> Text { "+{"-".repeat(width - 2)}+" }
+fn box_border(box: BoxPlace) -> Text { "+{"-".repeat(box.width - "++".size)}+" }
 
-fn box_row(text: Str, width: Int) -> Text {
-  "| {unicode.pad_end(isolate(text), width - 2 * box_margin)} |"
+fn box_row(box: BoxPlace, line: Str) -> Text {
+  padded = " ".repeat(box.padding) + line
+  "| {unicode.pad_end(isolate(padded), box.width - 2 * box_margin)} |"
 }
 
 fn Canvas.draw_arrow(edit self, arrow: Arrow, changes: [LifelineChange]) {
-  from = @layout.columns[arrow.from]
-  to = @layout.columns[arrow.to]
-  offset = if to < from { 1 - label_margin - layout.widest(arrow.lines) } else { label_margin }
-  for line in arrow.lines { @add_row(from + offset, isolate(line)) }
+  label_column = @layout.label_column(arrow)
+  for line in arrow.lines { @add_row(label_column, isolate(line)) }
 
-  if from == to { @add_row(from + 1, "{shaft(arrow, 4)}.") }
+  // An arrow fills the columns between two lifelines, or else turns back to its own on a second
+  // row.
+  (from, to) = (@layout.columns[arrow.from], @layout.columns[arrow.to])
+  start = min(from, to) + 1
+  width = if from == to { self_arrow_width } else { max(from, to) - start }
+  if from == to { @add_row(start, arrow_row(arrow, "", ".", width)) }
 
   // A callee is shown as active on the row of its call, and still on that of its reply.
   @apply(changes.filter(change => change.after > 0))
   head = if arrow.is_crossed { "x" } else if from < to { ">" } else { "<" }
-  if from < to {
-    @add_row(from + 1, "{shaft(arrow, to - from - 2)}{head}")
+  (left_end, right_end) = if from < to {
+    ("", head)
   } else if to < from {
-    @add_row(to + 1, "{head}{shaft(arrow, from - to - 2)}")
+    (head, "")
   } else {
-    @add_row(from + 1, "{head}{shaft(arrow, 3)}'")
+    (head, "'")
   }
 
+  @add_row(start, arrow_row(arrow, left_end, right_end, width))
   @apply(changes)
 }
 
-fn shaft(arrow: Arrow, length: Int) -> Text {
-  (if arrow.is_dashed { "- " } else { "-" }).repeat(length).first_bytes(length)
-}
-
-// The columns of the sides of a frame at the current depth.
-fn Canvas.frame_sides(self) -> (Int, Int) {
-  (@depth * frame_inset, @layout.width - 1 - @depth * frame_inset)
+// The shaft takes whatever the two ends leave of the width.
+fn arrow_row(arrow: Arrow, left_end: Str, right_end: Str, width: Int) -> Text {
+  length = width - left_end.size - right_end.size
+  shaft = (if arrow.is_dashed { "- " } else { "-" }).repeat(length)
+  "{left_end}{shaft.first_bytes(length)}{right_end}"
 }
 
 fn Canvas.set_frame_sides(edit self, mark: u8) {
-  (left, right) = @frame_sides()
+  (left, right) = @layout.frame_sides(@depth)
   @background[left] = mark
   @background[right] = mark
 }
 
 // Draws a line across a frame. The lifelines show through it, except behind the heading.
 fn Canvas.draw_border(edit self, fill: u8, heading: Heading?) {
-  (left, right) = @frame_sides()
+  (left, right) = @layout.frame_sides(@depth)
   var border = copy @background
   for edit mark in border[left..right] {
     if mark == ' ' { mark = fill }
@@ -160,5 +152,6 @@ fn Canvas.draw_border(edit self, fill: u8, heading: Heading?) {
 
   border[left] = '+'
   border[right] = '+'
-  add_row_over(edit @text, border, border.size, left + 2, heading.map(layout.title_of) else "")
+  title = heading.map(layout.title_of) else ""
+  add_row_over(edit @text, border, border.size, layout.title_column(@depth), title)
 }
