@@ -1,4 +1,5 @@
-// Draws a diagram in plain text, with vertical lifelines.
+// Draws a diagram in plain text, with vertical lifelines. Each text gets its direction marks here,
+// as it's drawn. They take no columns, so the layout measures it without them.
 
 import unicode
 import ./direction { isolate }
@@ -27,8 +28,8 @@ fn Canvas.new(take layout: Layout) -> Canvas {
   Canvas { layout, background }
 }
 
-// Where the background's last mark ends. Outside the frames, one wide line can leave any number of
-// blank columns after that, which the other rows mustn't spend time on.
+// Where the background's last lifeline or frame ends. Outside the frames, one wide line can leave
+// any number of blank columns after that, which the other rows mustn't spend time on.
 fn Canvas.background_end(self) -> Int {
   if @depth > 0 { @layout.width } else { @layout.columns[@layout.columns.size - 1] + 1 }
 }
@@ -107,8 +108,7 @@ fn Canvas.draw_arrow(edit self, arrow: Arrow, changes: [LifelineChange]) {
   label_column = @layout.label_column(arrow)
   for line in arrow.lines { @add_row(label_column, isolate(line)) }
 
-  // An arrow fills the columns between two lifelines, or else turns back to its own on a second
-  // row.
+  // An arrow fills the gap between two lifelines, or else turns back to its own on a second row.
   (from, to) = (@layout.columns[arrow.from], @layout.columns[arrow.to])
   start = min(from, to) + 1
   width = if from == to { self_arrow_width } else { max(from, to) - start }
@@ -136,22 +136,26 @@ fn arrow_row(arrow: Arrow, left_end: Str, right_end: Str, width: Int) -> Text {
   "{left_end}{shaft.first_bytes(length)}{right_end}"
 }
 
-fn Canvas.set_frame_sides(edit self, mark: u8) {
+fn Canvas.set_frame_sides(edit self, side: u8) {
   (left, right) = @layout.frame_sides(@depth)
-  @background[left] = mark
-  @background[right] = mark
+  @background[left] = side
+  @background[right] = side
 }
 
 // Draws a line across a frame. The lifelines show through it, except behind the heading.
 fn Canvas.draw_border(edit self, fill: u8, heading: Heading?) {
   (left, right) = @layout.frame_sides(@depth)
   var border = copy @background
-  for edit mark in border[left..right] {
-    if mark == ' ' { mark = fill }
+  for edit byte in border[left..right] {
+    if byte == ' ' { byte = fill }
   }
 
   border[left] = '+'
   border[right] = '+'
-  title = heading.map(layout.title_of) else ""
+  title = heading.map(title_text) else ""
   add_row_over(edit @text, border, border.size, layout.title_column(@depth), title)
+}
+
+fn title_text(heading: Heading) -> Text {
+  layout.title_of(heading.keyword, isolate(layout.one_line(heading.lines)))
 }

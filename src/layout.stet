@@ -1,9 +1,7 @@
 // Says where everything stands in a drawing. The lifelines are as close together as its names,
-// labels and notes allow. Each of those has one measure, which both makes room for it and places
-// it.
+// labels and notes allow. Each of those is given room and then placed by the same measure.
 
 import unicode
-import ./direction { isolate }
 import ./figures { Arrow, Heading, Lifeline, NoteBox, Picture }
 
 // Each level of frames takes this many columns on either side.
@@ -34,9 +32,9 @@ pub data BoxPlace { left: Int, width: Int, padding: Int }
 // A name or a heading has only one line.
 pub fn one_line(lines: [Text]) -> Text { lines.join(" ") }
 
-pub fn title_of(heading: Heading) -> Text {
-  label = isolate(one_line(heading.lines))
-  if label.is_empty() { " {heading.keyword} " } else { " {heading.keyword} [{label}] " }
+// What a frame's border shows for a heading.
+pub fn title_of(keyword: Str, label: Str) -> Text {
+  if label.is_empty() { " {keyword} " } else { " {keyword} [{label}] " }
 }
 
 fn widest(lines: [Text]) -> Int { lines.map(unicode.display_width).max() else 0 }
@@ -160,7 +158,8 @@ fn Spacing.fit_note(edit self, note: NoteBox) {
 
 // A title has to fit in the space inside all the frames, since it may be the innermost one's.
 fn Spacing.fit_heading(edit self, heading: Heading) {
-  @need(0, @needs.size - 1, unicode.display_width(title_of(heading)))
+  title = title_of(heading.keyword, one_line(heading.lines))
+  @need(0, @needs.size - 1, unicode.display_width(title))
 }
 
 fn Spacing.solve(self, margin: Int) -> Layout {
