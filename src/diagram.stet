@@ -1,7 +1,9 @@
 import ./activity { Period }
 import ./drawing
+import ./expanding { expanded }
 import ./figures { Picture }
-import ./loops { Item, expanded, has_whole_loops, hides_nothing }
+import ./folding { has_whole_loops, hides_nothing }
+import ./loops { Item }
 import ./mermaid
 import ./steps { Step, is_paired }
 
@@ -23,7 +25,7 @@ internal fn Diagram.of(take participants: List<Text>, take steps: List<Step>) ->
 pub fn Diagram.steps(self) -> List<Step> {
   claim result == expanded(@items)
 
-  loops.expand(@items)
+  expanding.expand(@items)
 }
 
 // Returns the diagram with each back-to-back repeat of an exchange replaced by a counted loop.
@@ -32,7 +34,7 @@ pub fn Diagram.fold_loops(self) -> Diagram {
   claim has_whole_loops(result.items, expanded(@items))
   claim hides_nothing(result.items, Map(), :exact)
 
-  Diagram { participants: @participants, items: loops.fold(@steps(), :exact) }
+  Diagram { participants: @participants, items: folding.fold(@steps(), :exact) }
 }
 
 // Folds as `fold_loops` does, but also takes exchanges that differ only in their values, such as
@@ -42,7 +44,7 @@ pub fn Diagram.fold_alike(self, prefixes: [Str] = []) -> Diagram {
   claim has_whole_loops(result.items, expanded(@items))
   claim hides_nothing(result.items, Map(), :alike(prefixes))
 
-  Diagram { participants: @participants, items: loops.fold(@steps(), :alike(prefixes)) }
+  Diagram { participants: @participants, items: folding.fold(@steps(), :alike(prefixes)) }
 }
 
 // When each participant is working on a call, in the order that those periods start. Their

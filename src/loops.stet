@@ -1,9 +1,6 @@
-// Folds repeats into counted loops, and expands them again.
+// The items of a diagram, which are its steps and its counted loops.
 
-import ./exchanges { Repeat, longest_repeats }
-import ./likeness { Likeness, blank_values, may_stand_for, merge_steps }
-import ./steps { Step, text_of, with_text }
-import ./wholeness { bounds_closers, check_whole, find_last_closers, is_whole }
+import ./steps { Step }
 
 pub type Item = step(Step) | repeat(Loop)
 
@@ -13,284 +10,3 @@ pub type Item = step(Step) | repeat(Loop)
 pub data Loop { count: Int, body: List<Item>, own_texts: OwnTexts = Map() }
 
 pub type OwnTexts = Map<Int, List<Text>>
-
-// The steps that a diagram's items stand for.
-pub spec fn expanded(items: [Item]) -> [Step] { expanded_round(items, Map(), 0) }
-
-// The steps that a body stands for in one round. Rounds are counted on through all the times that
-// the loop is entered.
-spec fn expanded_round(body: [Item], own_texts: OwnTexts, round: Int) -> [Step] {
-  last = body.last() else return []
-  expanded_round(body[..body.size - 1], own_texts, round) + match last {
-    :step(step) => [own_step(step, own_texts, body.size - 1, round)]
-    :repeat(repeat) => expanded_rounds(repeat, round * repeat.count, repeat.count)
-  }
-}
-
-spec fn expanded_rounds(repeat: Loop, first: Int, count: Int) -> [Step] {
-  if count <= 0 { return [] }
-  expanded_rounds(repeat, first, count - 1)
-    + expanded_round(repeat.body, repeat.own_texts, first + count - 1)
-}
-
-spec fn own_step(shown: Step, own_texts: OwnTexts, index: Int, round: Int) -> Step {
-  texts = own_texts.get(index) else return shown
-  if texts.get(round) is some(text) { with_text(shown, text) } else { shown }
-}
-
-// Whether each loop has at least two rounds, and each round is a whole exchange among `steps`,
-// which start with those that the items stand for. A loop inside another is whole within that one's
-// body.
-pub spec fn has_whole_loops(items: [Item], steps: [Step]) -> Bool {
-  last = items.last() else return true
-  before = items[..items.size - 1]
-  has_whole_loops(before, steps) and match last {
-    :step(_) => true
-    :repeat(repeat) => {
-      body = expanded_round(repeat.body, repeat.own_texts, 0)
-      repeat.count >= 2
-        and not body.is_empty()
-        and has_whole_rounds(steps, expanded(before).size, body.size, repeat.count)
-        and has_whole_loops(repeat.body, body)
-    }
-  }
-}
-
-spec fn has_whole_rounds(steps: [Step], start: Int, size: Int, count: Int) -> Bool {
-  every round in 0..count {
-    is_whole(steps, start + round * size, start + (round + 1) * size)
-  }
-}
-
-// Whether each line, in loops at any depth, is true of all the texts that it stands for. If the
-// likeness is exact, no line may stand for any text but the one that it shows.
-pub spec fn hides_nothing(body: [Item], own_texts: OwnTexts, likeness: Likeness) -> Bool {
-  every index, item in body {
-    match item {
-      :step(shown) => if own_texts.get(index) is some(texts) {
-        every own in texts { may_stand_for(shown, own, likeness) }
-      }
-      :repeat(repeat) => hides_nothing(repeat.body, repeat.own_texts, likeness)
-    }
-  }
-}
-
-pub fn expand(items: [Item]) -> List<Step> {
-  claim result == expanded(items)
-
-  var steps = List<Step>()
-  add_round(edit steps, items, Map(), 0)
-  steps
-}
-
-fn add_round(edit steps: List<Step>, body: [Item], own_texts: OwnTexts, round: Int) {
-  claim steps == old steps + expanded_round(body, own_texts, round)
-
-  for index, item in body {
-    match item {
-      :step(step) => {
-        steps.push(
-          if own_texts.get(index) is some(texts) { with_text(step, texts[round]) } else { step }
-        )
-      }
-      :repeat(repeat) => {
-        for done in 0..repeat.count {
-          add_round(edit steps, repeat.body, repeat.own_texts, round * repeat.count + done)
-        }
-      }
-    }
-  }
-}
-
-// Replaces each repeat, whose rounds are as close as `likeness` asks, with a loop.
-pub fn fold(steps: [Step], likeness: Likeness) -> List<Item> {
-  claim expanded(result) == steps
-  claim has_whole_loops(result, steps)
-  claim hides_nothing(result, Map(), likeness)
-
-  // The whole diagram is folded as the only round of a loop.
-  whole = match likeness {
-    :exact => fold_rounds([steps], 1, steps, likeness)
-    :alike(prefixes) =>
-      fold_rounds([steps], 1, steps.map(step => blank_values(step, prefixes)), likeness)
-  }
-
-  proof later_texts_are_unused(whole.body, whole.own_texts, Map(), 0)
-  take whole.body
-}
-
-// Whether each of the loop's rounds stands for the first `size` steps of that one of `rounds`.
-spec fn stands_for(folded: Loop, rounds: [[Step]], size: Int) -> Bool {
-  every round, steps in rounds {
-    0 <= size <= steps.size
-      and expanded_round(folded.body, folded.own_texts, round) == steps[..size]
-  }
-}
-
-// Makes a loop that stands for these rounds, and goes through `count` of them each time that it's
-// entered. To fold its body, this reads from the top, and at each step takes the longest repeat
-// that starts there. Repeats are looked for in `pattern`, which is a round without what may differ.
-fn fold_rounds(rounds: [[Step]], count: Int, pattern: [Step], likeness: Likeness) -> Loop {
-  proved require not rounds.is_empty() and every steps in rounds { steps.size == pattern.size }
-  claim result.count == count and (rounds.size > 1 or result.own_texts.is_empty())
-  claim stands_for(result, rounds, pattern.size)
-  claim has_whole_loops(result.body, rounds[0])
-  claim hides_nothing(result.body, result.own_texts, likeness)
-  decreases pattern.size
-
-  first = rounds[0]
-  repeats = longest_repeats(pattern)
-  last_closers = find_last_closers(first)
-  var folded = Loop { count, body: [] }, at = 0
-  while at < pattern.size {
-    // In each round, the items so far stand for exactly the steps that have been read.
-    invariant stands_for(folded, rounds, at)
-    decreases pattern.size - at
-
-    if repeats[at] is some(repeat) {
-      // The search isn't proved, so its answer is checked. `add_line` checks that it repeats.
-      end = at + repeat.size * repeat.count
-      if repeat.count < 2 or not (at < at + repeat.size < end <= pattern.size) {
-        panic("the search found a false repeat")
-      }
-
-      if not check_rounds(first, last_closers, at, repeat) { panic("the search split an exchange") }
-      inner_rounds = cut_rounds(rounds, at, repeat)
-      inner = fold_rounds(inner_rounds, repeat.count, pattern[at..at + repeat.size], likeness)
-      prove every round, steps in rounds {
-        expanded_rounds(inner, round * repeat.count, repeat.count) == steps[at..end]
-      } by {
-        rounds_join_up(
-          inner,
-          inner_rounds,
-          round * repeat.count,
-          steps,
-          at,
-          repeat.size,
-          repeat.count,
-        )
-      }
-
-      proof texts_keep_size(folded.body, folded.own_texts, Map(), 0)
-      folded.body.push(:repeat(inner))
-      at = end
-    } else {
-      add_line(edit folded, rounds, at, likeness)
-      at += 1
-    }
-  }
-
-  folded
-}
-
-// Adds the line that stands for the step at this position in each round.
-fn add_line(edit folded: Loop, rounds: [[Step]], at: Int, likeness: Likeness) {
-  proved require not rounds.is_empty() and every steps in rounds { at < steps.size }
-  proved require stands_for(folded, rounds, at)
-  proved require hides_nothing(folded.body, folded.own_texts, likeness)
-  proved require every index, _ in folded.own_texts { index < folded.body.size and rounds.size > 1 }
-  claim folded.count == old folded.count and stands_for(folded, rounds, at + 1)
-  claim hides_nothing(folded.body, folded.own_texts, likeness)
-  claim folded.body.last() is some(:step(_))
-    and folded.body[..folded.body.size - 1] == old folded.body
-  claim every index, _ in folded.own_texts { index < folded.body.size and rounds.size > 1 }
-
-  if rounds[1..].all(steps => steps[at] == rounds[0][at]) {
-    return folded.body.push(:step(rounds[0][at]))
-  }
-
-  line = rounds.map(steps => steps[at])
-  folded.own_texts[folded.body.size] = line.map(step => copy text_of(step))
-  prove every round in 0..rounds.size {
-    expanded_round(folded.body, folded.own_texts, round)
-      == expanded_round(folded.body, old folded.own_texts, round)
-  } by {
-    later_texts_are_unused(folded.body, folded.own_texts, old folded.own_texts, round)
-  }
-
-  folded.body.push(:step(merge_steps(line, likeness)))
-}
-
-// The rounds of a repeat that stands at `start` in each of the `outer` rounds.
-fn cut_rounds(outer: [[Step]], start: Int, repeat: Repeat) -> List<[Step]> {
-  proved require repeat.count >= 2
-  claim result.size == outer.size * repeat.count
-  claim every steps in result { steps.size == repeat.size }
-  claim every round, steps in outer {
-    are_rounds_of(result, round * repeat.count, steps, start, repeat.size, repeat.count)
-  }
-
-  var rounds = List<[Step]>()
-  for round, steps in outer {
-    invariant rounds.size == round * repeat.count
-
-    for done in 0..repeat.count {
-      rounds.push(steps[start + done * repeat.size..start + (done + 1) * repeat.size])
-    }
-  }
-
-  rounds
-}
-
-// Whether `count` of the rounds, from `first` on, stand back to back at `start` in the steps.
-spec fn are_rounds_of(
-  rounds: [[Step]],
-  first: Int,
-  steps: [Step],
-  start: Int,
-  size: Int,
-  count: Int,
-) -> Bool {
-  0 <= first and first + count <= rounds.size and every done in 0..count {
-    0 <= start + done * size <= start + (done + 1) * size <= steps.size
-      and rounds[first + done] == steps[start + done * size..start + (done + 1) * size]
-  }
-}
-
-proof fn rounds_join_up(
-  folded: Loop,
-  rounds: [[Step]],
-  first: Int,
-  steps: [Step],
-  start: Int,
-  size: Int,
-  count: Int,
-) {
-  require stands_for(folded, rounds, size)
-    and are_rounds_of(rounds, first, steps, start, size, count)
-  require count >= 0 and size >= 0 and 0 <= start <= start + size * count <= steps.size
-  claim expanded_rounds(folded, first, count) == steps[start..start + size * count]
-
-  if count > 0 {
-    rounds_join_up(folded, rounds, first, steps, start, size, count - 1)
-  }
-}
-
-proof fn later_texts_are_unused(body: [Item], some_texts: OwnTexts, others: OwnTexts, round: Int) {
-  require every index in 0..body.size { some_texts.get(index) == others.get(index) }
-  claim expanded_round(body, some_texts, round) == expanded_round(body, others, round)
-
-  if body.size > 0 {
-    later_texts_are_unused(body[..body.size - 1], some_texts, others, round)
-  }
-}
-
-proof fn texts_keep_size(body: [Item], some_texts: OwnTexts, others: OwnTexts, round: Int) {
-  claim expanded_round(body, some_texts, round).size == expanded_round(body, others, round).size
-
-  if body.size > 0 {
-    texts_keep_size(body[..body.size - 1], some_texts, others, round)
-  }
-}
-
-fn check_rounds(steps: [Step], last_closers: [Int], start: Int, repeat: Repeat) -> Bool {
-  proved require bounds_closers(last_closers, steps)
-  claim if result { has_whole_rounds(steps, start, repeat.size, repeat.count) }
-
-  for round in 0..repeat.count {
-    end = start + (round + 1) * repeat.size
-    if not check_whole(steps, last_closers, start + round * repeat.size, end) { return false }
-  }
-
-  true
-}

@@ -1,6 +1,6 @@
 import ./blocks { OpenBlock }
 import ./diagram { Diagram }
-import ./loops { expanded }
+import ./expanding { expanded }
 import ./open_calls { CallKey, OpenCalls, callee_was_called }
 import ./outcomes { is_marked, mark_outcomes }
 import ./refusal { Refusal }
