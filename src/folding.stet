@@ -74,9 +74,8 @@ fn fold_rounds(rounds: [[Step]], count: Int, pattern: [Step], likeness: Likeness
   claim hides_nothing(result.body, result.own_texts, likeness)
   decreases pattern.size
 
-  first = rounds[0]
   repeats = longest_repeats(pattern)
-  last_closers = find_last_closers(first)
+  last_closers = find_last_closers(rounds[0])
   var folded = Loop { count, body: [] }, at = 0
   while at < pattern.size {
     // In each round, the items so far stand for exactly the steps that have been read.
@@ -85,31 +84,14 @@ fn fold_rounds(rounds: [[Step]], count: Int, pattern: [Step], likeness: Likeness
 
     if repeats[at] is some(repeat) {
       // The search isn't proved, so its answer is checked. `add_line` checks that it repeats.
-      end = at + repeat.size * repeat.count
-      if repeat.count < 2 or not (at < at + repeat.size < end <= pattern.size) {
-        panic("the search found a false repeat")
-      }
+      check_size(repeat, pattern.size - at)
+      check_rounds(rounds[0], last_closers, at, repeat)
 
-      if not check_rounds(first, last_closers, at, repeat) { panic("the search split an exchange") }
       inner_rounds = cut_rounds(rounds, at, repeat)
       inner = fold_rounds(inner_rounds, repeat.count, pattern[at..at + repeat.size], likeness)
-      prove every round, steps in rounds {
-        expanded_rounds(inner, round * repeat.count, repeat.count) == steps[at..end]
-      } by {
-        rounds_join_up(
-          inner,
-          inner_rounds,
-          round * repeat.count,
-          steps,
-          at,
-          repeat.size,
-          repeat.count,
-        )
-      }
-
-      proof texts_keep_size(folded.body, folded.own_texts, Map(), 0)
+      proof inner_loop_follows(folded, rounds, at, inner, inner_rounds, repeat.size)
       folded.body.push(:repeat(inner))
-      at = end
+      at += repeat.size * repeat.count
     } else {
       add_line(edit folded, rounds, at, likeness)
       at += 1
@@ -117,6 +99,27 @@ fn fold_rounds(rounds: [[Step]], count: Int, pattern: [Step], likeness: Likeness
   }
 
   folded
+}
+
+fn check_size(repeat: Repeat, steps_left: Int) {
+  // So a loop's body is at most half of what's around it, and folding never recurses deeply.
+  claim 0 < repeat.size and 2 * repeat.size <= steps_left
+
+  if repeat.count < 2 or not (0 < repeat.size < repeat.size * repeat.count <= steps_left) {
+    panic("the search found a repeat that's too short, or runs past the end")
+  }
+}
+
+fn check_rounds(steps: [Step], last_closers: [Int], start: Int, repeat: Repeat) {
+  proved require bounds_closers(last_closers, steps)
+  claim has_whole_rounds(steps, start, repeat.size, repeat.count)
+
+  for round in 0..repeat.count {
+    end = start + (round + 1) * repeat.size
+    if not check_whole(steps, last_closers, start + round * repeat.size, end) {
+      panic("the search split an exchange")
+    }
+  }
 }
 
 // Adds the line that stands for the step at this position in each round.
@@ -137,13 +140,7 @@ fn add_line(edit folded: Loop, rounds: [[Step]], at: Int, likeness: Likeness) {
 
   line = rounds.map(steps => steps[at])
   folded.own_texts[folded.body.size] = line.map(step => copy text_of(step))
-  prove every round in 0..rounds.size {
-    expanded_round(folded.body, folded.own_texts, round)
-      == expanded_round(folded.body, old folded.own_texts, round)
-  } by {
-    later_texts_are_unused(folded.body, folded.own_texts, old folded.own_texts, round)
-  }
-
+  proof rounds_ignore_later_texts(folded.body, folded.own_texts, old folded.own_texts, rounds.size)
   folded.body.push(:step(merge_steps(line, likeness)))
 }
 
@@ -157,25 +154,11 @@ fn cut_rounds(outer: [[Step]], start: Int, repeat: Repeat) -> List<[Step]> {
   }
 
   var rounds = List<[Step]>()
-  for round, steps in outer {
-    invariant rounds.size == round * repeat.count
-
+  for steps in outer {
     for done in 0..repeat.count {
       rounds.push(steps[start + done * repeat.size..start + (done + 1) * repeat.size])
     }
   }
 
   rounds
-}
-
-fn check_rounds(steps: [Step], last_closers: [Int], start: Int, repeat: Repeat) -> Bool {
-  proved require bounds_closers(last_closers, steps)
-  claim if result { has_whole_rounds(steps, start, repeat.size, repeat.count) }
-
-  for round in 0..repeat.count {
-    end = start + (round + 1) * repeat.size
-    if not check_whole(steps, last_closers, start + round * repeat.size, end) { return false }
-  }
-
-  true
 }

@@ -25,6 +25,34 @@ spec fn are_rounds_of(
   }
 }
 
+// A loop that stands for the rounds of a repeat stands for that whole repeat, in each round of the
+// loop around it. And it goes where the repeat starts.
+proof fn inner_loop_follows(
+  outer: Loop,
+  rounds: [[Step]],
+  start: Int,
+  inner: Loop,
+  inner_rounds: [[Step]],
+  size: Int,
+) {
+  require not rounds.is_empty() and stands_for(outer, rounds, start)
+  require stands_for(inner, inner_rounds, size) and inner.count >= 0 and size >= 0
+  require every round, steps in rounds {
+    start + size * inner.count <= steps.size
+      and are_rounds_of(inner_rounds, round * inner.count, steps, start, size, inner.count)
+  }
+
+  claim expanded(outer.body).size == start
+  claim every round, steps in rounds {
+    expanded_rounds(inner, round * inner.count, inner.count)
+      == steps[start..start + size * inner.count]
+  } by {
+    rounds_join_up(inner, inner_rounds, round * inner.count, steps, start, size, inner.count)
+  }
+
+  texts_keep_size(outer.body, outer.own_texts, Map(), 0)
+}
+
 proof fn rounds_join_up(
   folded: Loop,
   rounds: [[Step]],
@@ -41,6 +69,21 @@ proof fn rounds_join_up(
 
   if count > 0 {
     rounds_join_up(folded, rounds, first, steps, start, size, count - 1)
+  }
+}
+
+// Texts for a line that's yet to be added change nothing, in any of the first `count` rounds.
+proof fn rounds_ignore_later_texts(
+  body: [Item],
+  some_texts: OwnTexts,
+  others: OwnTexts,
+  count: Int,
+) {
+  require every index in 0..body.size { some_texts.get(index) == others.get(index) }
+  claim every round in 0..count {
+    expanded_round(body, some_texts, round) == expanded_round(body, others, round)
+  } by {
+    later_texts_are_unused(body, some_texts, others, round)
   }
 }
 
