@@ -34,10 +34,10 @@ pub fn merge_steps(steps: [Step], likeness: Likeness) -> Step {
   claim every step in steps { with_text(result, text_of(step)) == step }
   claim every step in steps { may_stand_for(result, text_of(step), likeness) }
 
-  :alike(prefixes) = likeness else panic("the search found a false repeat")
+  :alike(prefixes) = likeness else panic("the rounds of an exact repeat differ")
   shown = with_text(steps[0], summarize(steps.map(step => parts_of(step, prefixes))))
   if steps.any(step => with_text(shown, text_of(step)) != step) {
-    panic("the search found a false repeat")
+    panic("the rounds of a repeat differ in more than their texts")
   }
 
   shown

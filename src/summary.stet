@@ -27,7 +27,9 @@ pub fn summarize(texts: [Parts]) -> Text {
   claim every text in texts { is_true_of(result.bytes, text) }
 
   fixed = texts[0].fixed
-  if texts.any(text => text.fixed != fixed) { panic("the search found a false repeat") }
+  if texts.any(text => text.fixed != fixed) {
+    panic("the texts of a repeat differ in more than their values")
+  }
 
   places = List.filled_by(fixed.size - 1, at => show_place(texts.map(text => text.values[at])))
   fill_in(fixed, places.map(place => place[..]))
