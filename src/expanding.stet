@@ -12,14 +12,14 @@ pub spec fn expanded_round(body: [Item], own_texts: OwnTexts, round: Int) -> [St
   last = body.last() else return []
   expanded_round(body[..body.size - 1], own_texts, round) + match last {
     :step(step) => [own_step(step, own_texts, body.size - 1, round)]
-    :repeat(repeat) => expanded_rounds(repeat, round * repeat.count, repeat.count)
+    :repeat(inner) => expanded_rounds(inner, round * inner.count, inner.count)
   }
 }
 
-pub spec fn expanded_rounds(repeat: Loop, first: Int, count: Int) -> [Step] {
+pub spec fn expanded_rounds(folded: Loop, first: Int, count: Int) -> [Step] {
   if count <= 0 { return [] }
-  expanded_rounds(repeat, first, count - 1)
-    + expanded_round(repeat.body, repeat.own_texts, first + count - 1)
+  expanded_rounds(folded, first, count - 1)
+    + expanded_round(folded.body, folded.own_texts, first + count - 1)
 }
 
 spec fn own_step(shown: Step, own_texts: OwnTexts, index: Int, round: Int) -> Step {
@@ -45,9 +45,9 @@ fn add_round(edit steps: List<Step>, body: [Item], own_texts: OwnTexts, round: I
           if own_texts.get(index) is some(texts) { with_text(step, texts[round]) } else { step }
         )
       }
-      :repeat(repeat) => {
-        for done in 0..repeat.count {
-          add_round(edit steps, repeat.body, repeat.own_texts, round * repeat.count + done)
+      :repeat(inner) => {
+        for done in 0..inner.count {
+          add_round(edit steps, inner.body, inner.own_texts, round * inner.count + done)
         }
       }
     }

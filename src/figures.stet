@@ -60,10 +60,10 @@ fn Lister.add_items(edit self, items: [Item], own_texts: OwnTexts) {
         own_text = if own_texts.get(index) is some(texts) { texts[0][..] } else { text_of(step) }
         @add_step(step, shown_lines(text_of(step), own_text, @limit))
       }
-      :repeat(repeat) => {
-        heading = Heading.of("loop", "{repeat.count} times")
+      :repeat(inner) => {
+        heading = Heading.of("loop", "{inner.count} times")
         @figures.push(Figure { shape: :frame_top(heading), changes: [] })
-        @add_items(repeat.body, repeat.own_texts)
+        @add_items(inner.body, inner.own_texts)
         @figures.push(Figure { shape: :frame_bottom, changes: [] })
       }
     }

@@ -17,12 +17,12 @@ pub spec fn has_whole_loops(items: [Item], steps: [Step]) -> Bool {
   before = items[..items.size - 1]
   has_whole_loops(before, steps) and match last {
     :step(_) => true
-    :repeat(repeat) => {
-      body = expanded_round(repeat.body, repeat.own_texts, 0)
-      repeat.count >= 2
+    :repeat(inner) => {
+      body = expanded_round(inner.body, inner.own_texts, 0)
+      inner.count >= 2
         and not body.is_empty()
-        and has_whole_rounds(steps, expanded(before).size, body.size, repeat.count)
-        and has_whole_loops(repeat.body, body)
+        and has_whole_rounds(steps, expanded(before).size, body.size, inner.count)
+        and has_whole_loops(inner.body, body)
     }
   }
 }
@@ -41,7 +41,7 @@ pub spec fn hides_nothing(body: [Item], own_texts: OwnTexts, likeness: Likeness)
       :step(shown) => if own_texts.get(index) is some(texts) {
         every own in texts { may_stand_for(shown, own, likeness) }
       }
-      :repeat(repeat) => hides_nothing(repeat.body, repeat.own_texts, likeness)
+      :repeat(inner) => hides_nothing(inner.body, inner.own_texts, likeness)
     }
   }
 }

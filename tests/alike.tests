@@ -172,7 +172,7 @@ test "notes have values, and blocks' labels don't" {
 
 test "values are found before control characters are spelled out" {
   folded = calls(["x\u{1b};7", "x\u{1b};07"]).fold_alike()
-  expect folded.items is [:repeat(repeat)] and repeat.count == 2
+  expect folded.items is [:repeat(outer)] and outer.count == 2
   expect folded.to_drawing().contains(`x\u{1b};{7, 07}`)
   expect folded.to_mermaid().contains(`x\u{1b}#59;{7, 07}`)
   expect not has_loop(calls(["x\u{1b};7", "x\u{1c};07"]).fold_alike())

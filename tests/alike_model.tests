@@ -113,7 +113,7 @@ fn expect_to_match_model(diagram: Diagram, prefixes: [Str]) -> Diagram {
 fn has_values_in_inner_loop(items: [Item]) -> Bool {
   items.any(
     item => item is :repeat(outer)
-      and outer.body.any(inner => inner is :repeat(repeat) and not repeat.own_texts.is_empty())
+      and outer.body.any(part => part is :repeat(inner) and not inner.own_texts.is_empty())
   )
 }
 

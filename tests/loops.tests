@@ -26,7 +26,7 @@ fn outline(items: [Item]) -> Text {
   var text = ""
   for item in items {
     match item {
-      :repeat(repeat) => text.add("({outline(repeat.body)})x{repeat.count} ")
+      :repeat(inner) => text.add("({outline(inner.body)})x{inner.count} ")
       :step(:call(message, _) | :reply(message, _) | :give_up(message, _)) =>
         text.add(message.label)
       :step(:note(note)) => text.add(note.text)
