@@ -1,34 +1,12 @@
 import seqdiagram { Diagram, Item, Writer }
-
-fn exchange(edit writer: Writer, label: Str, answer: Str = "ok") {
-  writer.call("Shop", "Stock", label)
-  writer.reply("Stock", "Shop", answer)
-}
+import ./helpers { add_exchange }
+import ./shown { shown_outline }
 
 // Shop makes each call to Stock, which answers at once.
 fn calls(labels: [Str], answers: [Str] = []) -> Diagram {
   var writer = Writer.new()
-  for at, label in labels { exchange(edit writer, label, answers.get(at) else "ok") }
+  for at, label in labels { add_exchange(edit writer, label, answers.get(at) else "ok") }
   writer.finish()
-}
-
-// The description's labels and headings, each of which has to be in the drawing too.
-fn shown(diagram: Diagram) -> Text {
-  drawing = diagram.to_drawing()
-  var texts = List<Text>()
-  for line in diagram.to_mermaid().lines() {
-    if line.cut_text(": ").1 is some(label) {
-      expect drawing.contains(label)
-      texts.push(label)
-    } else if line.trim().cut(' ') is (keyword, some(label)) and keyword is "loop" | "opt" {
-      expect drawing.contains("{keyword} [{label}]")
-      texts.push(line.trim())
-    } else if line.trim() == "end" {
-      texts.push("end")
-    }
-  }
-
-  texts.join(" | ")
 }
 
 fn has_loop(diagram: Diagram) -> Bool { diagram.items.any(item => item is :repeat(_)) }
@@ -42,7 +20,8 @@ test "a trace's exchanges fold though their ids differ, and keep their own label
 
   diagram = writer.finish()
   folded = diagram.fold_alike()
-  expect shown(folded) == `loop 3 times | GET /item/{17, 18, 19} | 200 item {17, 18, 19} | end`
+  expect shown_outline(folded)
+    == `loop 3 times | GET /item/{17, 18, 19} | 200 item {17, 18, 19} | end`
   labels = folded.steps().filter_map(step => match step {
     :call(message, _) | :reply(message, _) => message.label
     else => none
@@ -55,9 +34,9 @@ test "a trace's exchanges fold though their ids differ, and keep their own label
 
 test "a failure isn't folded in with the successes, if its status code starts the reply" {
   jobs: List<Str> = ["GET /job/1", "GET /job/2", "GET /job/3"]
-  expect shown(calls(jobs, ["503", "503", "200"]).fold_alike())
+  expect shown_outline(calls(jobs, ["503", "503", "200"]).fold_alike())
     == `loop 2 times | GET /job/{1, 2} | 503 | end | GET /job/3 | 200`
-  expect shown(calls(jobs, ["status 503", "status 503", "status 200"]).fold_alike())
+  expect shown_outline(calls(jobs, ["status 503", "status 503", "status 200"]).fold_alike())
     == `loop 3 times | GET /job/{1, 2, 3} | status {503, 200} | end`
 }
 
@@ -69,7 +48,7 @@ test "three digits that start a call, a give-up or a note are a value" {
     writer.note("Shop", code)
   }
 
-  expect shown(writer.finish().fold_alike())
+  expect shown_outline(writer.finish().fold_alike())
     == `loop 2 times | {200, 503} (unanswered) | {200, 503} (no reply) | {200, 503} | end`
 }
 
@@ -77,7 +56,7 @@ fn pages(orders: Int) -> Diagram {
   var writer = Writer.new()
   for page in 1..=2 {
     writer.call("Web", "Shop", "GET /orders?page={page}&size=50")
-    for order in 1..=orders { exchange(edit writer, "load order-{page}{order}") }
+    for order in 1..=orders { add_exchange(edit writer, "load order-{page}{order}") }
     writer.reply("Shop", "Web", "200")
   }
 
@@ -114,7 +93,7 @@ test "UUIDs, hex words and amounts are values" {
     "pay 123e4567-e89b-12d3-a456-426614174000 ref 77",
   ]
 
-  expect shown(calls(labels, ["12.50 in 8ms", "7 in 11ms"]).fold_alike())
+  expect shown_outline(calls(labels, ["12.50 in 8ms", "7 in 11ms"]).fold_alike())
     == `loop 2 times | pay {2 values} ref {f3a9, 77} | {12.50, 7} in {8ms, 11ms} | end`
 }
 
@@ -135,15 +114,15 @@ test "versions, extra values and participants keep exchanges apart" {
 test "names are values only after a prefix" {
   diagram = calls(["GET /users/ann", "GET /users/bob"])
   expect not has_loop(diagram.fold_alike())
-  expect shown(diagram.fold_alike(["/users/", ""]))
+  expect shown_outline(diagram.fold_alike(["/users/", ""]))
     == `loop 2 times | GET /users/{ann, bob} | ok | end`
 }
 
 test "answered calls aren't folded in with unanswered ones" {
   var writer = Writer.new()
-  for n in 1..=2 { exchange(edit writer, "ping {n}") }
+  for n in 1..=2 { add_exchange(edit writer, "ping {n}") }
   for n in 3..=4 { writer.call("Shop", "Stock", "ping {n}") }
-  expect shown(writer.finish().fold_alike())
+  expect shown_outline(writer.finish().fold_alike())
     == `loop 2 times | ping {1, 2} | ok | end | loop 2 times | ping {3, 4} (unanswered) | end`
 }
 
@@ -166,7 +145,8 @@ fn two_tries(labels: [Str]) -> Diagram {
 }
 
 test "notes have values, and blocks' labels don't" {
-  expect shown(two_tries(["slow", "slow"])) == `loop 2 times | opt slow | try {1, 2} | end | end`
+  expect shown_outline(two_tries(["slow", "slow"]))
+    == `loop 2 times | opt slow | try {1, 2} | end | end`
   expect not has_loop(two_tries(["retry 1", "retry 2"]))
 }
 
@@ -237,6 +217,6 @@ test "the rules miss what README.md says that they do" {
   )
 
   expect not has_loop(calls(["get", "get"], [first, second]).fold_alike(prefixes))
-  expect shown(calls(["2fa", "e2e", "ec2"]).fold_alike())
+  expect shown_outline(calls(["2fa", "e2e", "ec2"]).fold_alike())
     == `loop 3 times | {2fa, e2e, ec2} | ok | end`
 }

@@ -1,8 +1,8 @@
 // Compares `fold_alike` with a slow model that tries every size of exchange at every step.
 
 import random { Rng }
-import seqdiagram { Diagram, Item, Loop, Step, Writer }
-import ./helpers { is_whole }
+import seqdiagram { Diagram, Item, Loop, Step }
+import ./helpers { is_whole, notes }
 import ./plain_values { cut_at_values, random_text }
 import ./scripts { random_diagram, varied_diagram }
 
@@ -151,12 +151,6 @@ test "a diagram with no values folds the same both ways" {
     diagram = random_diagram(edit rng)
     expect diagram.fold_alike() == diagram.fold_loops()
   }
-}
-
-fn notes(texts: [Text]) -> Diagram {
-  var writer = Writer.new()
-  for text in texts { writer.note("A", text) }
-  writer.finish()
 }
 
 test "no text passes for a value, or hides where one is" {

@@ -4,13 +4,7 @@ import random { Rng }
 import seqdiagram { Diagram, Writer }
 import unicode
 import ./display { RowDirection, displayed, without_marks }
-
-fn exchange(caller: Str, callee: Str, label: Str = "go") -> Diagram {
-  var writer = Writer.new()
-  writer.call(caller, callee, label)
-  writer.reply(callee, caller, "ok")
-  writer.finish()
-}
+import ./helpers { exchange }
 
 test "right-to-left names and Arabic digits stay in their own boxes" {
   (caller, callee, names) = each(
@@ -19,13 +13,14 @@ test "right-to-left names and Arabic digits stay in their own boxes" {
     ("١", "٢٢", "| ١ |  | ٢٢ |"),
   )
 
-  drawing = exchange(caller, callee).to_drawing()
+  drawing = exchange("go", "ok", caller, callee).to_drawing()
   rows = displayed(drawing, each(RowDirection.all))
   expect rows[1] == names and rows[8] == names
 
   // It's the drawing of two other names that are as wide, and only the names' rows have marks.
   (left, right) = ("L".repeat(caller.char_count()), "R".repeat(callee.char_count()))
-  plain = exchange(left, right).to_drawing().replace(left, caller).replace(right, callee)
+  plain =
+    exchange("go", "ok", left, right).to_drawing().replace(left, caller).replace(right, callee)
   expect without_marks(drawing) == plain
   expect drawing.lines()[2..8] == plain.lines()[2..8]
 }
@@ -62,7 +57,7 @@ test "a direction mark of my own is spelled out, and the description gets no oth
     ("\u{2066}\u{200e}גגג\u{2069}", `\u{2066}\u{200e}גגג\u{2069}`),
   )
 
-  diagram = exchange("Shop", "Bank", label)
+  diagram = exchange(label)
   expect diagram.to_drawing().contains(spelled)
   expect diagram.to_mermaid().contains("p1->>p2: {spelled}\n")
 }

@@ -1,5 +1,36 @@
 import seqdiagram { Diagram, Outcome, Step, Writer }
 
+// Adds a call that's answered at once.
+pub fn add_exchange(
+  edit writer: Writer,
+  label: Str,
+  answer: Str = "ok",
+  caller: Str = "Shop",
+  callee: Str = "Stock",
+) {
+  writer.call(caller, callee, label)
+  writer.reply(callee, caller, answer)
+}
+
+// A diagram with just one such call.
+pub fn exchange(
+  label: Str,
+  answer: Str = "ok",
+  caller: Str = "Shop",
+  callee: Str = "Stock",
+) -> Diagram {
+  var writer = Writer.new()
+  add_exchange(edit writer, label, answer, caller, callee)
+  writer.finish()
+}
+
+// A diagram with a note on one lifeline for each text.
+pub fn notes(texts: [Text]) -> Diagram {
+  var writer = Writer.new()
+  for text in texts { writer.note("A", text) }
+  writer.finish()
+}
+
 // The outcome of each call, in order.
 pub fn outcomes(diagram: Diagram) -> List<Outcome> {
   diagram.steps().filter_map(step => if step is :call(_, outcome) { outcome } else { none })

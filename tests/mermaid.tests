@@ -1,6 +1,6 @@
 import random
 import seqdiagram { Writer }
-import ./helpers { diagram_with_text, sample }
+import ./helpers { diagram_with_text, notes, sample }
 import ./scripts { random_diagram }
 
 test "every kind of step has its statement" {
@@ -46,9 +46,7 @@ test "every kind of step has its statement" {
 expect Writer.new().finish().to_mermaid() == "sequenceDiagram\n"
 
 fn as_note(text: Str) -> Text {
-  var writer = Writer.new()
-  writer.note("A", text)
-  writer.finish().to_mermaid().lines()[2].trim_prefix("  Note over p1: ")
+  notes([text]).to_mermaid().lines()[2].trim_prefix("  Note over p1: ")
 }
 
 expect as_note("a; end #1") == "a#59; end #35;1"

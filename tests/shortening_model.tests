@@ -1,9 +1,9 @@
 // Compares shortening with a slow reading of its rules, which tries every place to cut.
 
 import random { Rng }
-import seqdiagram { Diagram, Writer }
+import seqdiagram { Diagram }
 import unicode
-import ./helpers { without_isolates }
+import ./helpers { notes, without_isolates }
 
 // What's shown for one character, or for one place where a loop's two rounds differ.
 data Piece { shown: Text, differs: Bool = false }
@@ -76,13 +76,8 @@ fn expect_note(diagram: Diagram, limit: Int, lines: [Text]) {
 fn expect_as_the_model_has_it(text: Str, limit: Int) {
   // A first line keeps the note from being blank, which the description has a code for.
   note = "first\n{text}"
-  var writer = Writer.new()
-  writer.note("A", note)
-  expect_note(
-    writer.finish(),
-    limit,
-    note.lines().map(line => shorten_slowly(list_pieces(line), limit)),
-  )
+  expected = note.lines().map(line => shorten_slowly(list_pieces(line), limit))
+  expect_note(notes([note]), limit, expected)
 }
 
 const visible: List<Text> = ["g", "hij", " ", ";", "...", "語", "👩", "🇫", "❤", "क", "\u{1100}"]
@@ -143,12 +138,9 @@ test "so is a line in a loop, with awkward text around its values" {
       pieces.append(list_pieces(fixed))
     }
 
-    var writer = Writer.new()
-    writer.note("A", first)
-    writer.note("A", second)
     limit = rng.between(10, 60)
     expected = shorten_slowly(pieces, limit)
-    expect_note(writer.finish().fold_alike(), limit, [expected])
+    expect_note(notes([first, second]).fold_alike(), limit, [expected])
     if expected.ends_with("...") { with_plain_dots += 1 }
     if expected.ends_with(`{...}`) { with_braces += 1 }
   }
