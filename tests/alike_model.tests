@@ -2,8 +2,8 @@
 
 import random { Rng }
 import seqdiagram { Diagram, Item, Loop, Step }
-import ./helpers { is_whole, notes }
-import ./plain_values { cut_at_values, random_text }
+import ./helpers { is_whole, notes, random_text }
+import ./plain_values { cut_at_values, fragments }
 import ./scripts { random_diagram, varied_diagram }
 
 // A step, with its text taken out of it and cut at its values.
@@ -185,7 +185,8 @@ test "no text passes for a value, or hides where one is" {
 test "random texts are alike just when the model says so" {
   var rng = random.new(23)
   for _ in 0..300 {
-    _ = expect_to_match_model(notes(List.filled_by(12, _ => random_text(edit rng, 2))), ["/"])
+    texts = List.filled_by(12, _ => random_text(edit rng, fragments, 0, 2))
+    _ = expect_to_match_model(notes(texts), ["/"])
   }
 }
 

@@ -4,7 +4,7 @@ import random { Rng }
 import seqdiagram { Diagram, Writer }
 import unicode
 import ./display { RowDirection, displayed, without_marks }
-import ./helpers { exchange }
+import ./helpers { exchange, random_text }
 
 test "right-to-left names and Arabic digits stay in their own boxes" {
   (caller, callee, names) = each(
@@ -106,7 +106,7 @@ const brackets: List<Text> = ["(", ")", "[", "]"]
 
 fn random_line(edit rng: Rng) -> Text {
   pieces = others + brackets + if rng.below(4) == 0 { [] } else { turning }
-  List.filled_by(rng.between(1, 5), _ => pieces[rng.below(pieces.size)]).join("")
+  random_text(edit rng, pieces, 1, 5)
 }
 
 const text_count = 16

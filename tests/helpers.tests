@@ -1,3 +1,4 @@
+import random { Rng }
 import seqdiagram { Diagram, Outcome, Step, Writer }
 
 // Adds a call that's answered at once.
@@ -29,6 +30,11 @@ pub fn notes(texts: [Text]) -> Diagram {
   var writer = Writer.new()
   for text in texts { writer.note("A", text) }
   writer.finish()
+}
+
+// Joins a random number of the pieces, any of which may come again.
+pub fn random_text(edit rng: Rng, pieces: [Text], min_count: Int, max_count: Int) -> Text {
+  List.filled_by(rng.between(min_count, max_count), _ => pieces[rng.below(pieces.size)]).join("")
 }
 
 // The outcome of each call, in order.

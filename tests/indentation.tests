@@ -4,6 +4,7 @@ import random
 import seqdiagram { Writer }
 import unicode
 import ./display { RowDirection, displayed }
+import ./helpers { random_text }
 
 const body = "\{\n  \"id\": 7\n}"
 
@@ -86,11 +87,7 @@ test "in any place, all the lines start where the widest of them would alone" {
   pieces: List<Text> = ["g", "hij", " ", "語", "e\u{301}", "\t", "אב", "١"]
   for _ in 0..1000 {
     indents = List.filled_by(rng.between(2, 4), _ => rng.below(5))
-    lines = indents.map(indent => {
-      rest = List.filled_by(rng.below(8), _ => pieces[rng.below(pieces.size)]).join("")
-      "{" ".repeat(indent)}@{rest}"
-    })
-
+    lines = indents.map(indent => "{" ".repeat(indent)}@{random_text(edit rng, pieces, 0, 7)}")
     (place, from, to) = (Place.all[rng.below(4)], names[rng.below(3)], names[rng.below(3)])
     limit = if rng.below(2) == 0 { some(rng.between(10, 15)) } else { none }
     direction = RowDirection.all[rng.below(2)]

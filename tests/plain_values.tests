@@ -1,7 +1,5 @@
 // The rules for values, written slowly from their wording. This shares nothing with the package.
 
-import random { Rng }
-
 // A word, or one character that's in no word.
 data Token { text: Text, is_word: Bool }
 
@@ -78,7 +76,8 @@ pub fn mark_values(text: Str, is_reply: Bool, prefixes: [Str]) -> Text {
   marked
 }
 
-const fragments: List<Text> = [
+// The things that the rules tell apart, to make random texts of.
+pub const fragments: List<Text> = [
   "1",
   "20",
   "503",
@@ -102,8 +101,3 @@ const fragments: List<Text> = [
   "abcd-abcd-ABCD-",
   "abcdefabcdef",
 ]
-
-// A text that's made of the things that the rules tell apart.
-pub fn random_text(edit rng: Rng, max_fragments: Int = 8) -> Text {
-  List.filled_by(rng.between(0, max_fragments), _ => fragments[rng.below(fragments.size)]).join("")
-}

@@ -1,9 +1,9 @@
 // Compares shortening with a slow reading of its rules, which tries every place to cut.
 
-import random { Rng }
+import random
 import seqdiagram { Diagram }
 import unicode
-import ./helpers { notes, without_isolates }
+import ./helpers { notes, random_text, without_isolates }
 
 // What's shown for one character, or for one place where a loop's two rounds differ.
 data Piece { shown: Text, differs: Bool = false }
@@ -96,10 +96,6 @@ const joining: List<Text> = [
 const unseen: List<Text> = ["\t", "\r", "\u{1b}", "\u{202e}", "\u{10fe80}", "\u{200b}", "\u{feff}"]
 const like_spellings: List<Text> = [`\`, `\u{`, `\x{`, `\u`]
 
-fn random_text(edit rng: Rng, choices: [Text], max_count: Int) -> Text {
-  List.filled_by(rng.below(max_count + 1), _ => choices[rng.below(choices.size)]).join("")
-}
-
 test "any text is shortened as the rules say" (text: Text, extra: u8) {
   expect_as_the_model_has_it(text, 10 + Int(extra) % 30)
 }
@@ -108,7 +104,7 @@ test "so is text that's made of awkward pieces" {
   var rng = random.new(21)
   choices = visible + joining + unseen + like_spellings + [`{`, `}`, `{1, 2}`, "\n"]
   for _ in 0..5000 {
-    expect_as_the_model_has_it(random_text(edit rng, choices, 20), rng.between(10, 30))
+    expect_as_the_model_has_it(random_text(edit rng, choices, 0, 20), rng.between(10, 30))
   }
 }
 
@@ -132,7 +128,7 @@ test "so is a line in a loop, with awkward text around its values" {
       }
 
       // The slashes keep the values apart from the words around them.
-      fixed = "/{random_text(edit rng, choices, 6)}/"
+      fixed = "/{random_text(edit rng, choices, 0, 6)}/"
       first.add(fixed)
       second.add(fixed)
       pieces.append(list_pieces(fixed))

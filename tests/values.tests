@@ -1,6 +1,7 @@
 import random
 import /src/values { split }
-import ./plain_values { mark_values, random_text }
+import ./helpers { random_text }
+import ./plain_values { fragments, mark_values }
 
 // The text with each value between « and ».
 fn marked(text: Str, is_reply: Bool = false, prefixes: [Str] = []) -> Text {
@@ -50,9 +51,9 @@ test "three digits are a status code only at the very start of a reply" {
 test "random texts have the values that the rules give" {
   var rng = random.new(20), with_uuid = 0
   for _ in 0..10_000 {
-    text = random_text(edit rng)
+    text = random_text(edit rng, fragments, 0, 8)
     is_reply = rng.below(2) == 0
-    prefixes = List.filled_by(rng.below(3), _ => random_text(edit rng, 1))
+    prefixes = List.filled_by(rng.below(3), _ => random_text(edit rng, fragments, 0, 1))
     given: List<Str> = prefixes.map(prefix => prefix[..])
     expect marked(text, is_reply, given) == mark_values(text, is_reply, given)
     if split(text, is_reply, given).values.any(value => value.has('-')) { with_uuid += 1 }
