@@ -1,5 +1,5 @@
 import seqdiagram { Diagram, Item, Writer }
-import ./helpers { add_exchange }
+import ./helpers { add_exchange, quoted, trace_line }
 import ./shown { shown_outline }
 
 // Shop makes each call to Stock, which answers at once.
@@ -14,8 +14,8 @@ fn has_loop(diagram: Diagram) -> Bool { diagram.items.any(item => item is :repea
 test "a trace's exchanges fold though their ids differ, and keep their own labels" {
   var writer = Writer.new()
   for id in 17..=19 {
-    writer.add_trace(`{"kind":"call","from":"Shop","to":"Stock","label":"GET /item/` + "{id}\"}")
-    writer.add_trace(`{"kind":"reply","from":"Stock","to":"Shop","label":"200 item ` + "{id}\"}")
+    writer.add_trace(trace_line("call", "Shop", "Stock", quoted("GET /item/{id}")))
+    writer.add_trace(trace_line("reply", "Stock", "Shop", quoted("200 item {id}")))
   }
 
   diagram = writer.finish()

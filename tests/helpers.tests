@@ -32,6 +32,18 @@ pub fn notes(texts: [Text]) -> Diagram {
   writer.finish()
 }
 
+// A line of a trace. Each text goes into it just as it is, so the label and the id are JSON, and
+// need `quoted` to be strings. If either is none, its field is left out.
+pub fn trace_line(kind: Str, from: Str, to: Str, label: Str? = none, id: Str? = none) -> Text {
+  var fields = "\"kind\": {quoted(kind)}, \"from\": {quoted(from)}, \"to\": {quoted(to)}"
+  if label is some(value) { fields.add(", \"label\": {value}") }
+  if id is some(value) { fields.add(", \"id\": {value}") }
+  "\{{fields}}\n"
+}
+
+// This escapes nothing, so a test can write its own escapes.
+pub fn quoted(text: Str) -> Text { "\"{text}\"" }
+
 // Joins a random number of the pieces, any of which may come again.
 pub fn random_text(edit rng: Rng, pieces: [Text], min_count: Int, max_count: Int) -> Text {
   List.filled_by(rng.between(min_count, max_count), _ => pieces[rng.below(pieces.size)]).join("")

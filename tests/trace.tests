@@ -1,7 +1,7 @@
 import json
 import random
 import seqdiagram { CallKey, Loop, Message, Step, TraceError, Writer }
-import ./helpers { outcomes }
+import ./helpers { outcomes, quoted, trace_line }
 import ./scripts { perform, random_actions }
 
 test "a trace gives the same diagram as its messages do by hand" {
@@ -58,14 +58,10 @@ test "a label that's a number is the same as that text in quotes" {
   expect diagram.to_mermaid().count("p2-->>p1: 200\n") == 1
 }
 
-fn call_labelled(value: Str) -> Text {
-  `{"kind": "call", "from": "A", "to": "B", "label": ` + value + "}\n"
-}
-
 test "such a label is kept as it was written, and any other that isn't text is refused" {
   numbers: List<Text> = ["1.50", "-0", "1e3", "12345678901234567890"]
-  other = each("true", "false", "[200]", `{"status": 200}`)
-  lines = numbers.map(number => call_labelled(number)).join("") + call_labelled(other)
+  other: Text = each("true", "false", "[200]", `{"status": 200}`)
+  lines = (numbers + [other]).map(label => trace_line("call", "A", "B", label)).join("")
   var writer = Writer.new()
   expect writer.add_trace(lines) fails TraceError { line_number: 5, problem: :malformed(_) }
   expect writer.finish().steps()
@@ -164,20 +160,18 @@ test "unless another such call is open, which it then answers" {
   expect outcomes(writer.finish()) == [:unanswered, :answered]
 }
 
-fn trace_line(kind: Str, from: Str, to: Str, label: Str, id: Text?) -> Text {
-  fields = "\"kind\": \"{kind}\", \"from\": \"{from}\", \"to\": \"{to}\", \"label\": \"{label}\""
-  "\{{fields}, \"id\": {id else "null"}}\n"
-}
-
 test "a trace is read up to the first message that would be refused by hand" {
   var rng = random.new(10)
   for _ in 0..500 {
     var by_hand = Writer.new(), lines = List<Text>(), refused_at: Int? = none
     for action in random_actions(edit rng, 40) {
       lines.push(match action {
-        :call(route) => trace_line("call", route.caller, route.callee, "ask", route.id)
-        :reply(route) => trace_line("reply", route.callee, route.caller, "tell", route.id)
-        :give_up(route) => trace_line("give_up", route.caller, route.callee, "late", route.id)
+        :call(route) =>
+          trace_line("call", route.caller, route.callee, `"ask"`, route.id else "null")
+        :reply(route) =>
+          trace_line("reply", route.callee, route.caller, `"tell"`, route.id else "null")
+        :give_up(route) =>
+          trace_line("give_up", route.caller, route.callee, `"late"`, route.id else "null")
         :note(_) | :begin(_) | :branch | :end => continue
       })
 
@@ -217,15 +211,10 @@ test "a trace keeps its names, labels and ids exactly" (
   expect recorded.finish() == by_hand.finish()
 }
 
-// A line of a trace. The texts go between its quotes just as they are.
-fn raw_line(kind: Str, from: Str, to: Str, id: Str, label: Str = "") -> Text {
-  trace_line(kind, from, to, label, "\"{id}\"")
-}
-
 test "a reply can't answer a call whose id has another half of a surrogate pair" {
-  lines = raw_line("call", "A", "B", "1")
-    + raw_line("call", "A", "B", `\ud800`)
-    + raw_line("reply", "B", "A", `\ud801`)
+  lines = trace_line("call", "A", "B", id: `"1"`)
+    + trace_line("call", "A", "B", id: `"\ud800"`)
+    + trace_line("reply", "B", "A", id: `"\ud801"`)
 
   var writer = Writer.new()
   expect writer.add_trace(lines) fails TraceError { line_number: 2, problem: :malformed(_) }
@@ -234,9 +223,9 @@ test "a reply can't answer a call whose id has another half of a surrogate pair"
 
 test "a line whose name or id has such a half is refused, and the error names the field" {
   (line, field) = each(
-    (raw_line("call", `\ud800`, "B", "1"), "from"),
-    (raw_line("call", "A", `x\udc00`, "1"), "to"),
-    (raw_line("call", "A", "B", `\ud800`), "id"),
+    (trace_line("call", `\ud800`, "B", id: `"1"`), "from"),
+    (trace_line("call", "A", `x\udc00`, id: `"1"`), "to"),
+    (trace_line("call", "A", "B", id: `"\ud800"`), "id"),
   )
 
   var writer = Writer.new(), message = ""
@@ -296,7 +285,7 @@ fn expect_nothing_lost(pieces: [(Text, List<Int>)], field: Int) {
   var written: List<Text> = ["A", "B", "1", "go"], meant = copy written
   written[field] = pieces.map(piece => piece.0).join("")
   meant[field] = chars.map(c => "{c else '\u{fffd}'}").join("")
-  line = raw_line("call", written[0], written[1], written[2], written[3])
+  line = trace_line("call", written[0], written[1], quoted(written[3]), quoted(written[2]))
   var recorded = Writer.new(), by_hand = Writer.new()
   if field < 3 and chars.has(none) {
     expect recorded.add_trace(line) fails TraceError { line_number: 1, problem: :malformed(_) }
