@@ -3,7 +3,7 @@
 import random { Rng }
 import seqdiagram { Diagram, Writer }
 import unicode
-import ./display { RowDirection, displayed, without_marks }
+import ./display { RowDirection, displayed, without_any_marks }
 import ./helpers { exchange, random_text }
 
 test "right-to-left names and Arabic digits stay in their own boxes" {
@@ -21,7 +21,7 @@ test "right-to-left names and Arabic digits stay in their own boxes" {
   (left, right) = ("L".repeat(caller.char_count()), "R".repeat(callee.char_count()))
   plain =
     exchange("go", "ok", left, right).to_drawing().replace(left, caller).replace(right, callee)
-  expect without_marks(drawing) == plain
+  expect without_any_marks(drawing) == plain
   expect drawing.lines()[2..8] == plain.lines()[2..8]
 }
 
@@ -139,7 +139,7 @@ test "any text is displayed in its own place just as it would be alone, and move
     alone = texts.map(text => displayed(text, :left_to_right)[0])
     if Set.of(alone[..3]).size < 3 { continue }
     drawing = diagram_of(texts).to_drawing()
-    expected = without_marks(diagram_of(alone).to_drawing())
+    expected = without_any_marks(diagram_of(alone).to_drawing())
     for direction in RowDirection.all {
       expect displayed(drawing, direction) == expected.lines().map(row => "{row}")
     }
@@ -161,11 +161,11 @@ test "marks are all that's added, take no columns, and are only in rows that nee
     (diagram, latin) = (diagram_of(texts), diagram_of(latin_texts))
     limit = if rng.below(2) == 0 { 10 } else { 100 }
     drawing = diagram.to_drawing(limit)
-    expect in_latin(without_marks(drawing)) == latin.to_drawing(limit)
+    expect in_latin(without_any_marks(drawing)) == latin.to_drawing(limit)
     expect in_latin(diagram.to_mermaid(limit)) == latin.to_mermaid(limit)
     for row in drawing.lines() {
-      expect unicode.display_width(row) == unicode.display_width(without_marks(row))
-      expect row == without_marks(row) or in_latin(row) != row
+      expect unicode.display_width(row) == unicode.display_width(without_any_marks(row))
+      expect row == without_any_marks(row) or in_latin(row) != row
     }
   }
 }

@@ -35,7 +35,21 @@ fn class_of(c: Char) -> Class {
 
 fn is_mark(c: Char) -> Bool { c is '\u{200e}' | '\u{200f}' | '\u{2066}' | '\u{2069}' }
 
-pub fn without_marks(text: Str) -> Text {
+// Takes out the marks that a drawing puts around right-to-left text. Any stray one stays, for a
+// test to find.
+pub fn without_paired_marks(drawing: Str) -> Text {
+  parts = drawing.split_text("\u{2066}\u{200e}").list()
+  var text: Text = parts[0]
+  for part in parts[1..] {
+    (isolated, rest) = part.cut_text("\u{2069}")
+    text.add("{isolated}{rest else panic("an isolate has no end")}")
+  }
+
+  text
+}
+
+// Takes out every direction mark, even a stray one.
+pub fn without_any_marks(text: Str) -> Text {
   text.char_list().filter(c => not is_mark(c)).map(c => "{c}").join("")
 }
 
@@ -44,7 +58,7 @@ pub fn displayed(text: Str, direction: RowDirection) -> List<Text> {
   text.lines().map(row => {
     first = row.chars.map(class_of).first_where(class => class is :left | :right | :arabic_letter)
     is_mirrored = direction == :from_first_letter and first is some(:right | :arabic_letter)
-    without_marks(reorder(row, if is_mirrored { :right } else { :left }))
+    without_any_marks(reorder(row, if is_mirrored { :right } else { :left }))
   })
 }
 

@@ -1,7 +1,8 @@
 import random
 import seqdiagram { Period, Writer }
 import unicode
-import ./helpers { diagram_with_text, sample, text_places, without_isolates }
+import ./display { without_paired_marks }
+import ./helpers { diagram_with_text, sample, text_places }
 import ./scripts { random_diagram, random_writer }
 
 test "every kind of step is drawn" {
@@ -80,7 +81,7 @@ fn stays_in_line(text: Str, only_at: Int? = none) -> Bool {
   rows = drawing.lines()
   framed = rows[3..rows.size - 3]
   width = unicode.display_width(framed[0])
-  without_isolates(drawing).chars.all(c => c == '\n' or not c.is_unsafe_to_print())
+  without_paired_marks(drawing).chars.all(c => c == '\n' or not c.is_unsafe_to_print())
     and framed.all(row => unicode.display_width(row) == width)
     and framed.all(row => row.ends_with(":") or row.ends_with("+"))
 }

@@ -115,18 +115,6 @@ pub fn sample() -> Diagram {
   writer.finish().fold_loops()
 }
 
-// Takes out the marks that a drawing puts around right-to-left text, and leaves any others.
-pub fn without_isolates(drawing: Str) -> Text {
-  parts = drawing.split_text("\u{2066}\u{200e}").list()
-  var text: Text = parts[0]
-  for part in parts[1..] {
-    (isolated, rest) = part.cut_text("\u{2069}")
-    text.add("{isolated}{rest else panic("an isolate has no end")}")
-  }
-
-  text
-}
-
 pub const text_places = 10
 
 // Uses a text in every place where a caller can put one, or else in just one of those.

@@ -3,7 +3,8 @@
 import random
 import seqdiagram { Diagram }
 import unicode
-import ./helpers { notes, random_text, without_isolates }
+import ./display { without_paired_marks }
+import ./helpers { notes, random_text }
 
 // What's shown for one character, or for one place where a loop's two rounds differ.
 data Piece { shown: Text, differs: Bool = false }
@@ -66,7 +67,7 @@ fn expect_note(diagram: Diagram, limit: Int, lines: [Text]) {
 
   width = lines.map(unicode.display_width).max() else panic("there's no line")
   expect width <= limit
-  drawing = without_isolates(diagram.to_drawing(limit))
+  drawing = without_paired_marks(diagram.to_drawing(limit))
   expect drawing.contains("+{"-".repeat(width + 2)}+")
   for line in lines {
     expect drawing.contains("| {unicode.pad_end(line, width)} |")
