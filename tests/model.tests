@@ -146,31 +146,26 @@ fn compare_with_model(actions: [Action]) -> Set<Outcome> {
   marks_seen
 }
 
-test "refusals, pairing, active participants and marks are right on every way through the blocks" {
-  var rng = random.new(1), marks_seen = Set<Outcome>()
-  for _ in 0..2000 {
-    marks_seen.add_all(compare_with_model(random_actions(edit rng, 40)))
+// Compares the two on each script that's drawn. Between them, the calls have to have every outcome.
+fn compare_on_scripts(seed: u64, draws: Int, draw: fn(edit Rng) -> List<List<Action>>) {
+  var rng = random.new(seed), marks_seen = Set<Outcome>()
+  for _ in 0..draws {
+    for actions in draw(edit rng) { marks_seen.add_all(compare_with_model(actions)) }
   }
 
   expect marks_seen.size == 3
+}
+
+test "refusals, pairing, active participants and marks are right on every way through the blocks" {
+  compare_on_scripts(seed: 1, draws: 2000, draw: (edit rng) => [random_actions(edit rng, 40)])
 }
 
 test "so they are where blocks that answer and call again are nested in parallel ones" {
-  var rng = random.new(7), marks_seen = Set<Outcome>()
-  for _ in 0..500 {
-    marks_seen.add_all(compare_with_model(nested_actions(edit rng)))
-  }
-
-  expect marks_seen.size == 3
+  compare_on_scripts(seed: 7, draws: 500, draw: (edit rng) => [nested_actions(edit rng)])
 }
 
 test "and where blocks of every kind are nested up to six deep" {
-  var rng = random.new(12), marks_seen = Set<Outcome>()
-  for _ in 0..1000 {
-    marks_seen.add_all(compare_with_model(deep_actions(edit rng)))
-  }
-
-  expect marks_seen.size == 3
+  compare_on_scripts(seed: 12, draws: 1000, draw: (edit rng) => [deep_actions(edit rng)])
 }
 
 // Turns about half of the optional blocks into alternatives, which then have one branch.
@@ -183,14 +178,10 @@ fn with_lone_alternatives(edit rng: Rng, take actions: List<Action>) -> List<Act
 }
 
 test "and wherever an alternative with one branch is nested" {
-  var rng = random.new(13), marks_seen = Set<Outcome>()
-  for _ in 0..300 {
-    for actions in [nested_actions(edit rng), deep_actions(edit rng)] {
-      marks_seen.add_all(compare_with_model(with_lone_alternatives(edit rng, actions)))
-    }
-  }
-
-  expect marks_seen.size == 3
+  compare_on_scripts(seed: 13, draws: 300, draw: (edit rng) => {
+    scripts = [nested_actions(edit rng), deep_actions(edit rng)]
+    scripts.map(actions => with_lone_alternatives(edit rng, actions))
+  })
 }
 
 // Follows each reply with an alternative that does nothing, and so adds no way through the blocks.
@@ -205,12 +196,7 @@ fn with_idle_alternatives(actions: [Action]) -> List<Action> {
 }
 
 test "and where an alternative comes after the reply that left no call open" {
-  var rng = random.new(14), marks_seen = Set<Outcome>()
-  for _ in 0..300 {
-    for actions in [nested_actions(edit rng), deep_actions(edit rng)] {
-      marks_seen.add_all(compare_with_model(with_idle_alternatives(actions)))
-    }
-  }
-
-  expect marks_seen.size == 3
+  compare_on_scripts(seed: 14, draws: 300, draw: (edit rng) => {
+    [nested_actions(edit rng), deep_actions(edit rng)].map(with_idle_alternatives)
+  })
 }
