@@ -1,10 +1,11 @@
 // Draws text that runs from right to left, and looks at it as it's displayed.
 
 import random { Rng }
-import seqdiagram { Diagram, Writer }
+import seqdiagram { Writer }
 import unicode
 import ./display { RowDirection, displayed, without_any_marks }
 import ./helpers { exchange, random_text }
+import ./places { Place, diagram_with_texts, places_of }
 
 test "right-to-left names and Arabic digits stay in their own boxes" {
   (caller, callee, names) = each(
@@ -109,37 +110,29 @@ fn random_line(edit rng: Rng) -> Text {
   random_text(edit rng, pieces, 1, 5)
 }
 
-const text_count = 16
+// A line of its own for each place, and two for a reply and a note.
+fn random_texts(edit rng: Rng) -> Map<Place, Text> {
+  var texts = Map.of(Place.all, place => (place, random_line(edit rng)))
+  for place in [Place.reply, :middle_note] { texts[place].add("\n{random_line(edit rng)}") }
+  texts
+}
 
-// Has a text of its own in every kind of place. The first three are the names.
-fn diagram_of(texts: [Text]) -> Diagram {
-  (a, b, c) = (texts[0], texts[1], texts[2])
-  var writer = Writer.new([a, b, c])
-  writer.begin_alternative(texts[3])
-  writer.call(a, c, texts[4])
-  writer.reply(c, a, "{texts[5]}\n{texts[6]}")
-  writer.branch(texts[7])
-  writer.begin_parallel(texts[8])
-  writer.note(b, "{texts[9]}\n{texts[10]}")
-  writer.branch(texts[11])
-  writer.note_across(a, c, texts[12])
-  for _ in 0..2 { writer.end() }
-  writer.call(b, a, texts[13])
+fn change_texts(texts: Map<Place, Text>, change: fn(Str) -> Text) -> Map<Place, Text> {
+  Map.of(Place.all, place => (place, change(texts[place])))
+}
 
-  // Nothing stands to the right of these.
-  writer.call(c, c, texts[14])
-  writer.give_up(c, c, texts[15])
-  writer.finish()
+fn has_three_names(texts: Map<Place, Text>) -> Bool {
+  Set.of(places_of(:name).map(place => texts[place])).size == 3
 }
 
 test "any text is displayed in its own place just as it would be alone, and moves nothing else" {
   var rng = random.new(31)
   for _ in 0..300 {
-    texts = List.filled_by(text_count, _ => random_line(edit rng))
-    alone = texts.map(text => displayed(text, :left_to_right)[0])
-    if Set.of(alone[..3]).size < 3 { continue }
-    drawing = diagram_of(texts).to_drawing()
-    expected = without_any_marks(diagram_of(alone).to_drawing())
+    texts = random_texts(edit rng)
+    alone = change_texts(texts, text => displayed(text, :left_to_right).join("\n"))
+    if not has_three_names(alone) { continue }
+    drawing = diagram_with_texts(texts).to_drawing()
+    expected = without_any_marks(diagram_with_texts(alone).to_drawing())
     for direction in RowDirection.all {
       expect displayed(drawing, direction) == expected.lines().map(row => "{row}")
     }
@@ -155,10 +148,10 @@ fn in_latin(text: Str) -> Text {
 test "marks are all that's added, take no columns, and are only in rows that need them" {
   var rng = random.new(32)
   for _ in 0..300 {
-    texts = List.filled_by(text_count, _ => random_line(edit rng))
-    latin_texts = texts.map(text => in_latin(text))
-    if Set.of(latin_texts[..3]).size < 3 { continue }
-    (diagram, latin) = (diagram_of(texts), diagram_of(latin_texts))
+    texts = random_texts(edit rng)
+    latin_texts = change_texts(texts, in_latin)
+    if not has_three_names(latin_texts) { continue }
+    (diagram, latin) = (diagram_with_texts(texts), diagram_with_texts(latin_texts))
     limit = if rng.below(2) == 0 { 10 } else { 100 }
     drawing = diagram.to_drawing(limit)
     expect in_latin(without_any_marks(drawing)) == latin.to_drawing(limit)

@@ -1,8 +1,9 @@
 import random
-import seqdiagram { Period, Writer }
+import seqdiagram { Diagram, Period, Writer }
 import unicode
 import ./display { without_paired_marks }
-import ./helpers { diagram_with_text, sample, text_places }
+import ./helpers { sample }
+import ./places { Place, diagram_with_text, places_of }
 import ./scripts { random_diagram, random_writer }
 
 test "every kind of step is drawn" {
@@ -76,24 +77,28 @@ test "wide characters take two columns, and control characters are spelled out" 
 }
 
 // Inside a frame, each row has to end exactly at the frame's right side.
-fn stays_in_line(text: Str, only_at: Int? = none) -> Bool {
-  drawing = diagram_with_text(text, only_at).to_drawing()
+fn stays_in_line(diagram: Diagram) -> Bool {
+  drawing = diagram.to_drawing()
   rows = drawing.lines()
-  framed = rows[3..rows.size - 3]
+  bottom = rows.find_last_where(row => row.starts_with("+=")) else return false
+  framed = rows[3..bottom + 1]
   width = unicode.display_width(framed[0])
   without_paired_marks(drawing).chars.all(c => c == '\n' or not c.is_unsafe_to_print())
     and framed.all(row => unicode.display_width(row) == width)
     and framed.all(row => row.ends_with(":") or row.ends_with("+"))
 }
 
-test "no text pushes the drawing out of line" (text: Text) { expect stays_in_line(text) }
+test "no text pushes the drawing out of line" (text: Text) {
+  expect stays_in_line(diagram_with_text(text))
+}
 
 // Where the same text is everywhere, the room that one place makes for it would cover for another.
-test "nor does a long text in just one place, which is shown whole" {
-  place = each(0..text_places)
+test "nor does a long text in just one place or just the names, which is shown whole" {
+  places = each(Place.all.map(place => List.filled(1, place)) + [places_of(:name)])
   for width in 1..80 {
     text = "w".repeat(width)
-    expect stays_in_line(text, place) and diagram_with_text(text, place).to_drawing().contains(text)
+    diagram = diagram_with_text(text, places)
+    expect stays_in_line(diagram) and diagram.to_drawing().contains(text)
   }
 }
 
@@ -104,7 +109,7 @@ test "nor does any text of three awkward pieces" {
   pieces = visible + joining + blank
   for a in pieces {
     for b in pieces {
-      for c in pieces { expect stays_in_line("{a}{b}{c}") }
+      for c in pieces { expect stays_in_line(diagram_with_text("{a}{b}{c}")) }
     }
   }
 }

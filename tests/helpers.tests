@@ -114,26 +114,3 @@ pub fn sample() -> Diagram {
   writer.note_across("Bank", "Shop", "two\nlines")
   writer.finish().fold_loops()
 }
-
-pub const text_places = 10
-
-// Uses a text in every place where a caller can put one, or else in just one of those.
-pub fn diagram_with_text(text: Str, only_at: Int? = none) -> Diagram {
-  texts: List<Text> =
-    List.filled_by(text_places, place => if (only_at else place) == place { "{text}" } else { "x" })
-  (name, other) = (texts[0], "other {texts[0]}")
-  var writer = Writer.new()
-  writer.begin_alternative(texts[1])
-  writer.call(name, other, texts[2])
-  writer.reply(other, name, texts[3])
-  writer.branch(texts[4])
-  writer.note(name, texts[5])
-  writer.begin_parallel(texts[6])
-  writer.call(other, other, texts[2])
-  writer.give_up(other, other, texts[7])
-  writer.branch(texts[4])
-  writer.begin_optional(texts[8])
-  writer.note_across(other, name, texts[9])
-  for _ in 0..3 { writer.end() }
-  writer.finish()
-}

@@ -1,6 +1,7 @@
 import random
 import seqdiagram { Writer }
-import ./helpers { diagram_with_text, notes, sample }
+import ./helpers { notes, sample }
+import ./places { diagram_with_text }
 import ./scripts { random_diagram }
 
 test "every kind of step has its statement" {

@@ -1,5 +1,6 @@
 import seqdiagram { Writer }
-import ./helpers { diagram_with_text, exchange, notes }
+import ./helpers { exchange, notes }
+import ./places { diagram_with_text, places_of }
 import ./shown { shown_texts }
 
 test "a long label is shortened, and the diagram keeps its whole text" {
@@ -41,13 +42,14 @@ test "each line of a note is shortened, but not a name or a block's label" {
 }
 
 test "wherever a label or a note stands, it's laid out as if I had shortened it myself" {
-  place = each(2, 3, 5, 7, 9)
-  (long, short) = (diagram_with_text("w".repeat(40), place), diagram_with_text("wwwwwww...", place))
+  place = each(places_of(:label))
+  long = diagram_with_text("w".repeat(40), [place])
+  short = diagram_with_text("wwwwwww...", [place])
   expect long.to_drawing(10) == short.to_drawing() and long.to_mermaid(10) == short.to_mermaid()
 }
 
 test "a name or the label of any block or branch is never shortened" {
-  diagram = diagram_with_text("w".repeat(40), each(0, 1, 4, 6, 8))
+  diagram = diagram_with_text("w".repeat(40), [each(places_of(:name) + places_of(:heading))])
   expect diagram.to_drawing(10) == diagram.to_drawing()
   expect diagram.to_mermaid(10) == diagram.to_mermaid()
 }
