@@ -74,6 +74,11 @@ test "the dots and the mark of a shortened right-to-left label are displayed on 
   expect displayed(drawing, each(RowDirection.all))[3] == "  | זוהדגבא... (unanswered) |"
 }
 
+test "a row doesn't end in spaces, even if a right-to-left label does" {
+  drawing = exchange("אב  ", "ok", "A", "A").to_drawing()
+  expect drawing.lines()[3] == "  | \u{2066}\u{200e}אב\u{2069}"
+}
+
 // Each of these turns some of the text around it, unless it's kept apart.
 const turning: List<Text> = [
   "אב",
