@@ -1,34 +1,48 @@
 # seqdiagram
-A Stet package that turns calls, replies and notes into a text sequence diagram. It pairs replies
-with calls, tracks who is active, nests blocks, and folds repeated exchanges into counted loops.
+This Stet package helps you document how services talk. You give it their calls and replies, from a
+recorded trace or by hand, and it returns a sequence diagram as text. It pairs each reply with its
+call, shows who is busy, and folds repeated exchanges into counted loops.
 
-Add it to your program with `stet add PATH/TO/THIS/FOLDER docs/seqdiagram`. It needs no permissions.
+## From a trace to a diagram
+1. Make a program with `stet new DIR tool empty`, or use one that you have.
+2. In its folder, run `stet add PATH/TO/THIS/FOLDER docs/seqdiagram`. The package needs no permissions.
+3. Put this in src/main.stet, and run `stet run src/main.stet`.
 
 ```stet
 import docs/seqdiagram { Writer }
 
-fn main() {
-  var writer = Writer.new()
-  writer.call("Web", "Shop", "order")
-  for _ in 0..3 {
-    writer.call("Shop", "Bank", "paid yet?")
-    writer.reply("Bank", "Shop", "no")
-  }
+const recorded = `
+  {"kind": "call", "from": "Web", "to": "Shop", "label": "order", "id": 1}
+  {"kind": "call", "from": "Shop", "to": "Bank", "label": "paid yet?", "id": 2}
+  {"kind": "reply", "from": "Bank", "to": "Shop", "label": "no", "id": 2}
+  {"kind": "call", "from": "Shop", "to": "Bank", "label": "paid yet?", "id": 3}
+  {"kind": "reply", "from": "Bank", "to": "Shop", "label": "no", "id": 3}
+  {"kind": "reply", "from": "Shop", "to": "Web", "label": "try later", "id": 1}
+  {"kind": "call", "from": "Web", "to": "Shop", "label": "bye", "id": 4}
+  `
 
-  writer.reply("Shop", "Web", "try later")
-  writer.call("Web", "Shop", "bye")
+fn main() -> u8 {
+  var writer = Writer.new()
+  writer.add_trace(recorded) catch e {
+    Log.line("can't read the trace: {e}")
+    return 1
+  }
 
   diagram = writer.finish().fold_loops()
   Console.print(diagram.to_drawing())
+  Console.print(diagram.to_mermaid())
+  0
 }
 ```
+It first prints the *drawing*, which is for a fixed-width font. A lifeline is `#` while its
+participant is *active*, which means that it's working on a call.
 ```text
   +-----+           +------+    +------+
   | Web |           | Shop |    | Bank |
   +-----+           +------+    +------+
      | order            |           |
      |----------------->#           |
-+= loop [3 times] ======#===========|=====+
++= loop [2 times] ======#===========|=====+
 :    |                  # paid yet? |     :
 :    |                  #---------->#     :
 :    |                  #        no #     :
@@ -42,10 +56,100 @@ fn main() {
   | Web |           | Shop |    | Bank |
   +-----+           +------+    +------+
 ```
-A lifeline is `#` while its participant is active. demo/main.stet is a longer example, with blocks
-and a recorded trace.
+Then it prints the *description*, which is the same diagram in Mermaid's `sequenceDiagram` syntax.
+```text
+sequenceDiagram
+  participant p1 as Web
+  participant p2 as Shop
+  participant p3 as Bank
+  p1->>p2: order
+  activate p2
+  loop 2 times
+    p2->>p3: paid yet?
+    activate p3
+    p3-->>p2: no
+    deactivate p3
+  end
+  p2-->>p1: try later
+  deactivate p2
+  p1-xp2: bye (unanswered)
+  activate p2
+  deactivate p2
+```
+`fold_loops` folds only exact repeats. If your labels hold ids or times, use `fold_alike`, which is
+explained below. demo/main.stet is a longer example, which mixes a trace with blocks.
 
-## Writing a diagram
+## Traces
+A trace has one JSON object on each line. `kind` is `call`, `reply` or `give_up`, `label` and `id` are
+optional, and other fields are skipped. A give-up says that the caller, in `from`, stopped waiting.
+
+A label or an id may be a number, which is read as the text that it was written with. So `200` and
+`"200"` are the same, and the ids `7` and `7.0` differ. `from` and `to` have to be strings.
+
+A bad line fails with a `TraceError` that has its number. The lines before it stay added. A line with
+`NaN` or a duplicate key is refused, even if that's in a field that would be skipped. Only objects
+that are nested over 100 deep aren't searched for duplicate keys.
+
+A line is refused as malformed if its `from`, `to` or `id` has half a surrogate pair, such as
+`"\ud800"`, and the error names the field. In a label, such a half is read as U+FFFD, since recorders
+often cut a label inside an emoji. In a field that's skipped, it does no harm.
+
+## How replies are paired with calls
+A call is *open*, and keeps its callee active, until it's answered or given up, or else to the end of
+the diagram. A reply answers the newest open call that went the other way and has the same id. A reply
+without an id answers only a call without one. If there's no such call, the reply is refused.
+
+- **Give ids whenever two calls from one participant to another can be open at once,** even if the
+  replies come in order. Without ids, the first reply is taken to answer the newest call.
+- Neither output shows which of several open calls a reply answers. Ids are only for pairing.
+- A reply that comes after its call was given up is refused, and so stops a trace. But if another such
+  call is open, such as a retry with no id, the late reply answers that one.
+- In a parallel block, a reply passes over a call that an earlier branch may have answered, even if
+  that's the newest. So only one branch can answer each call from before the block.
+
+A call that gets no reply is marked `(unanswered)`, and its arrow ends in a cross. One that gets a
+reply in only some branches is marked `(may go unanswered)`.
+
+## Writing by hand, with blocks
+A *step* is a message, a note, or a block's start, next branch or end. A step that breaks a rule fails
+with a `Refusal`, such as `:no_open_call` or `:branches_differ`, and you can go on writing.
+
+```stet
+import docs/seqdiagram { Writer }
+
+fn main() {
+  var writer = Writer.new()
+  writer.call("Web", "Shop", "order")
+  writer.begin_alternative("in stock")
+  writer.reply("Shop", "Web", "ok")
+  writer.branch("too slow")
+
+  // The first branch closed the call and this one hasn't, so the block can't end yet.
+  writer.end() catch e { Console.print("refused: {e}") }
+  writer.give_up("Web", "Shop", "5s")
+  writer.end()
+  Console.print(writer.finish().to_drawing())
+}
+```
+```text
+refused: a call from Web to Shop is left open in one branch and not in another
+  +-----+                    +------+
+  | Web |                    | Shop |
+  +-----+                    +------+
+     | order (may go unanswered) |
+     |-------------------------->#
++= alt [in stock] ===============#=====+
+:    |                        ok #     :
+:    |<- - - - - - - - - - - - - #     :
++. else [too slow] ..............#.....+
+:    |             5s (no reply) #     :
+:    |x- - - - - - - - - - - - - #     :
++====|===========================|=====+
+  +-----+                    +------+
+  | Web |                    | Shop |
+  +-----+                    +------+
+```
+
 | Call on a `Writer` | What it does |
 |-|-|
 | `Writer.new(participants = [])` | Participants stand in the order of their first mention, starting with these. |
@@ -61,29 +165,11 @@ and a recorded trace.
 | `active()` | Lists the participants that are active now. |
 | `finish()` | Returns the `Diagram`, if every block has ended. |
 
-A step that breaks a rule fails with a `Refusal`, such as `:no_open_call` or `:branches_differ`, and
-you can go on writing. If one branch replies and another times out, end the second with `give_up`.
+If one branch replies and another times out, end the second with `give_up`, as the example does.
 
 An alternative with two or more branches is taken to cover every case. One that ends with a single
 branch may be skipped, so it's ended, paired and marked as an optional block is, though it's still
 shown as `alt`. If its `end` is refused, you can still give it another branch.
-
-A trace has one JSON object on each line. `kind` is `call`, `reply` or `give_up`, `label` and `id` are
-optional, and other fields are skipped. Give ids if replies can come out of order.
-
-    {"kind": "call", "from": "Shop", "to": "Bank", "label": "charge", "id": 1}
-    {"kind": "reply", "from": "Bank", "to": "Shop", "label": "accepted", "id": 1}
-
-A label or an id may be a number, which is read as the text that it was written with. So `200` and
-`"200"` are the same, and the ids `7` and `7.0` differ. `from` and `to` have to be strings.
-
-A bad line fails with a `TraceError` that has its number. The lines before it stay added. A line with
-`NaN` or a duplicate key is refused, even if that's in a field that would be skipped. Only objects
-that are nested over 100 deep aren't searched for duplicate keys.
-
-A line is refused as malformed if its `from`, `to` or `id` has half a surrogate pair, such as
-`"\ud800"`, and the error names the field. In a label, such a half is read as U+FFFD, since recorders
-often cut a label inside an emoji. In a field that's skipped, it does no harm.
 
 The text of a `Refusal` or a `TraceError` is one line that's safe to print. Each control character or
 line break in it is spelled out, as in `\u{1b}`. The names and the id in its `CallKey` are just as
@@ -92,16 +178,13 @@ they were given.
 ## Using a diagram
 | Call on a `Diagram` | What it returns |
 |-|-|
-| `fold_loops()` | The diagram with each back-to-back repeat of an exchange replaced by a loop. Loops can nest. |
-| `fold_alike(prefixes = [])` | The same, but the exchanges of a loop may differ in their values, such as ids. See below. |
-| `to_drawing(max_label_width = none)` | A plain text drawing, for a fixed-width font. A limit shortens long labels. See below. |
-| `to_mermaid(max_label_width = none)` | A line-based description, in Mermaid's `sequenceDiagram` syntax, with the same limit. |
+| `fold_loops()` | The diagram with each back-to-back repeat of an exchange replaced by a loop. |
+| `fold_alike(prefixes = [])` | The same, but the exchanges of a loop may differ in their values, such as ids. |
+| `to_drawing(max_label_width = none)` | The drawing. A limit shortens long labels. |
+| `to_mermaid(max_label_width = none)` | The description, with the same limit. |
 | `steps()` | Every step in order, with the loops expanded. |
 | `active_periods()` | When each participant is active, as indexes into `steps()`. |
 | `participants`, `items` | Fields with the names, and with the steps and loops, for an output of your own. |
-
-A call that gets no reply is marked `(unanswered)`, and its arrow ends in a cross. One that gets a
-reply in only some branches is marked `(may go unanswered)`.
 
 In the drawing, all the lines of a note or a label start in the same column, so they keep their
 indentation. The widest line, as it's shown, is centered in its box or stands next to the sender's lifeline.
@@ -111,17 +194,13 @@ to left there. For that, a name or a line that has such letters or Arabic digits
 marks, which take no columns: U+2066 and U+200E before it, and U+2069 after it. The description gets
 none, and marks that you wrote yourself are spelled out in both outputs, as in `\u{200f}`.
 
-Reading, folding and writing out 500,000 messages takes about two seconds, in about 300 MB, or 450 MB
-with `fold_alike`. Four uses of blocks cost much more as they grow:
-- Each branch takes time for each call that's open at it. If each of 5,000 alternatives has one more
-  call open, with an id of its own, they take five seconds, and 10,000 take over twenty. `give_up`
-  closes a call that will never be answered.
-- Blocks stay slower once many calls with ids have been open at the same time, even when all
-  are answered. After 200,000 such calls, 20,000 alternatives take about ten seconds.
-- If many blocks in a row may each answer a call and repeat it, each reply points back to all the
-  earlier tries. 5,000 such blocks take 400 MB, and 10,000 take 1.5 GB.
-- If many branches of one parallel block may each answer and repeat the same call, with no ids, the
-  time grows with the cube of their number. 500 take half a second, and 2,000 nearly a minute.
+## Folding repeats
+An *exchange* is a stretch of steps that parts no call from its reply or give-up, and cuts no block.
+Even a lone note or a call that's left open is one. `fold_loops` replaces an exchange that comes two or
+more times in a row with a loop, and each of those times is a *round*. Loops can nest.
+
+Two exchanges are repeats if their participants, labels, pairing and marks are the same. The ids that
+paired them don't count.
 
 ## Folding exchanges that differ only in their values
 A recorded trace seldom repeats exactly, since its labels hold ids. `fold_alike` folds it anyway, and
@@ -252,6 +331,19 @@ fn main() {
   `{...}`, which counts toward the limit too. Such a line isn't cut inside a list of values, or inside
   braces of your own that look like one.
 
+## Speed and memory
+Reading, folding and writing out 500,000 messages takes about two seconds, in about 300 MB, or 450 MB
+with `fold_alike`. Four uses of blocks cost much more as they grow:
+- Each branch takes time for each call that's open at it. If each of 5,000 alternatives has one more
+  call open, with an id of its own, they take five seconds, and 10,000 take over twenty. `give_up`
+  closes a call that will never be answered.
+- Blocks stay slower once many calls with ids have been open at the same time, even when all
+  are answered. After 200,000 such calls, 20,000 alternatives take about ten seconds.
+- If many blocks in a row may each answer a call and repeat it, each reply points back to all the
+  earlier tries. 5,000 such blocks take 400 MB, and 10,000 take 1.5 GB.
+- If many branches of one parallel block may each answer and repeat the same call, with no ids, the
+  time grows with the cube of their number. 500 take half a second, and 2,000 nearly a minute.
+
 ## What's proved
 These rules hold unless the package panics. The proofs have two limits:
 - They stop short of the two outputs. What the drawing and the description show is only tested.
@@ -304,24 +396,25 @@ panic rather than give a wrong answer. That the checks always pass is only teste
   that it's no wider than the limit.
 
 ## What's only tested
-- For each way through the blocks taken alone: which replies are refused, which calls a reply is paired
-  with, who is active, and which calls may go unanswered. These are compared with a model that follows
-  every way, on random scripts and on ones nested up to six deep.
-- That every repeat is found. Both ways of folding are compared with a search that tries everything.
-- Which words are values, status codes included, and the lists and numbers in braces. They're compared
+- Refusals, pairing, who is active and which calls may go unanswered are tested for each way through
+  the blocks taken alone. They're compared with a model that follows every way, on random scripts and
+  on ones nested up to six deep.
+- Both ways of folding are compared with a search that tries everything, to see that they find every
+  repeat.
+- The words that count as values or status codes, and the lists and numbers in braces, are compared
   with a slow reading of the rules, on random texts and diagrams.
-- Both outputs. They're read back, and with their loops expanded have to show every step and mark.
-  Awkward text is tried in every place that takes text.
-- That right-to-left text moves nothing else in the drawing. Random text in every place is put through a
-  model of Unicode's bidirectional rules, and has to look just as it would alone.
-- That the lines of a note or a label keep their indentation, on random text and every kind of arrow.
-- Where a long line is cut, and that its dots are in braces just when they stand for a difference
-  between rounds. Both outputs are compared with a search that tries every cut, on awkward text.
-- That an error's text is one line with no control character. It's tried on generated errors, and with
-  each control character in every name and id, and at every place in a trace's line.
-- That a trace's names and ids lose no character, or their line is refused. It's tried on every short
-  string of awkward escapes.
-- That a parallel branch's answers don't slow its blocks, and that one wide line doesn't slow the other
-  rows. Scripts time both on large diagrams.
-- Active periods, the order of the participants, and that nothing panics.
+- Both outputs are read back, and with their loops expanded have to show every step and mark. Awkward
+  text is tried in every place that takes text.
+- Right-to-left text has to move nothing else in the drawing. Random text in every place is put through
+  a model of Unicode's bidirectional rules, and has to look just as it would alone.
+- The lines of a note or a label have to keep their indentation, on random text and every kind of arrow.
+- A long line has to be cut where a search that tries every cut says, in both outputs and on awkward
+  text. Its dots have to be in braces just when they stand for a difference between rounds.
+- An error's text has to be one line with no control character. That's tried on generated errors, and
+  with each control character in every name and id, and at every place in a trace's line.
+- A trace's names and ids have to lose no character, or else their line has to be refused. That's tried
+  on every short string of awkward escapes.
+- Scripts time large diagrams, to see that a parallel branch's answers don't slow its blocks, and that
+  one wide line doesn't slow the other rows.
+- Only tests cover the active periods and the order of the participants, and show that nothing panics.
 - The description is checked against expected text, but hasn't been run through Mermaid itself.

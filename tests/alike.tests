@@ -168,41 +168,6 @@ test "awkward text around a list of values is shown as it is in any label" {
   expect folded.to_mermaid() == by_hand.to_mermaid() and folded.to_drawing() == by_hand.to_drawing()
 }
 
-test "the example in README.md is drawn as it shows" {
-  recorded = `
-    {"kind": "call", "from": "Shop", "to": "Stock", "label": "GET /users/ann/items/17?n=5"}
-    {"kind": "reply", "from": "Stock", "to": "Shop", "label": "200 in 8ms"}
-    {"kind": "call", "from": "Shop", "to": "Stock", "label": "GET /users/bob/items/18?n=5"}
-    {"kind": "reply", "from": "Stock", "to": "Shop", "label": "200 in 11ms"}
-    {"kind": "call", "from": "Shop", "to": "Stock", "label": "GET /users/ann/items/19?n=5"}
-    {"kind": "reply", "from": "Stock", "to": "Shop", "label": "200 in 8ms"}
-    {"kind": "call", "from": "Shop", "to": "Stock", "label": "GET /users/eve/items/20?n=5"}
-    {"kind": "reply", "from": "Stock", "to": "Shop", "label": "503 in 900ms"}
-    `
-
-  var writer = Writer.new()
-  writer.add_trace(recorded)
-  expect writer.finish().fold_alike(["/users/"]).to_drawing() == `
-      +------+                                       +-------+
-      | Shop |                                       | Stock |
-      +------+                                       +-------+
-    += loop [3 times] ===================================|=====+
-    :     | GET /users/{ann, bob}/items/{17, 18, 19}?n=5 |     :
-    :     |--------------------------------------------->#     :
-    :     |                           200 in {8ms, 11ms} #     :
-    :     |<- - - - - - - - - - - - - - - - - - - - - - -#     :
-    +=====|==============================================|=====+
-          | GET /users/eve/items/20?n=5                  |
-          |--------------------------------------------->#
-          |                                 503 in 900ms #
-          |<- - - - - - - - - - - - - - - - - - - - - - -#
-      +------+                                       +-------+
-      | Shop |                                       | Stock |
-      +------+                                       +-------+
-
-    `
-}
-
 test "the rules miss what README.md says that they do" {
   prefixes: List<Str> = ["/users/", "cus"]
   (first, second) = each(
