@@ -102,6 +102,8 @@ fn fold_rounds(rounds: [[Step]], count: Int, pattern: [Step], likeness: Likeness
 }
 
 fn check_size(repeat: Repeat, steps_left: Int) {
+  claim repeat.count >= 2 and repeat.size * repeat.count <= steps_left
+
   // So a loop's body is at most half of what's around it, and folding never recurses deeply.
   claim 0 < repeat.size and 2 * repeat.size <= steps_left
 
