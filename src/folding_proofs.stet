@@ -82,8 +82,6 @@ proof fn rounds_ignore_later_texts(
   require every index in 0..body.size { some_texts.get(index) == others.get(index) }
   claim every round in 0..count {
     expanded_round(body, some_texts, round) == expanded_round(body, others, round)
-  } by {
-    later_texts_are_unused(body, some_texts, others, round)
   }
 }
 

@@ -75,12 +75,15 @@ pub fn count_before(stack: [OpenCall], start: Int) -> Int {
   claim every call in stack[result..] { call.may_be_since(start) }
 
   count = stack.partition_point(call => call.positions.all(position => position < start))
+
+  // The stack is in order, so what holds of the last call that's counted holds of those below it.
   prove every i in 0..count {
     every position in stack[i].positions { position < start }
   } by {
     prove i == count - 1 or stack[i].is_older_than(stack[count - 1])
   }
 
+  // And what holds of the first that isn't holds of those above it.
   prove every i in count..stack.size { stack[i].may_be_since(start) } by {
     prove i == count or stack[count].is_older_than(stack[i])
   }
